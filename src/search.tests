@@ -1,0 +1,33 @@
+type Node = Int where 0 <= it < 6
+
+fn graph_of(edges: [(Node, Node)]) -> Graph {
+  var successors = List.filled(6, List<Size>())
+  for (from, to) in edges { successors[from].push(to) }
+  Graph { successors }
+}
+
+test "a search goes around barriers and loops" {
+  graph = graph_of([(0, 1), (1, 4), (0, 2), (2, 0), (2, 3), (3, 4), (5, 0)])
+  tree = graph.search(Query { starts: [0], barriers: [1] })
+  expect tree.nodes() == [0, 2, 3, 4]
+  expect tree.path_to(4) == [0, 2, 3, 4]
+  expect not tree.has(1) and not tree.has(5)
+}
+
+test "a barrier may be a start" {
+  tree = graph_of([(0, 1)]).search(Query { starts: [0], barriers: [0] })
+  expect tree.path_to(1) == [0, 1]
+}
+
+test "a reversed graph leads the other way" {
+  tree = graph_of([(0, 1), (1, 2), (2, 3)]).reversed().search(Query { starts: [2] })
+  expect tree.nodes() == [2, 1, 0]
+}
+
+test "no edge would shorten a path" (edges: List<(Node, Node)>, start: Node) {
+  tree = graph_of(edges).search(Query { starts: [start] })
+  expect tree.path_to(start) == [start]
+  for (from, to) in edges {
+    if tree.has(from) { expect tree.path_to(to).size <= tree.path_to(from).size + 1 }
+  }
+}
