@@ -1,0 +1,223 @@
+// Puts the lines of one or more exports together as a Program, and refuses any that don't add up.
+import ./program { Action, Body, Declaration, Function, Program, Step }
+import ./search { Graph }
+import ./syntax { Line, Statement, Variable }
+
+// What's wrong with the file that's being loaded.
+pub data Problem { line: Int, message: Text }
+
+pub type Loader { functions: List<Function> = [], function_ids: Map<Text, Size> = Map() }
+
+pub fn Loader.new() -> Loader { Loader {} }
+
+// Functions and declarations may come in any order, and in any of the files.
+pub fn Loader.add_file(edit self, file: Str, text: Str) {
+  var open: Draft? = none
+  for index, source in text.trim_prefix("\u{feff}").lines() {
+    line = index + 1
+    parsed = syntax.parse(source) catch e {
+      fail Problem { line, message: "{e.message}, at column {e.column}" }
+    }
+
+    if edit open is some(draft) {
+      @add_inside(edit draft, parsed, line)
+      if parsed is :end { open = none }
+    } else {
+      open = @add_outside(parsed, file, line)
+    }
+  }
+
+  if open is some(draft) {
+    fail Problem { line: draft.steps[0].line, message: "this function has no closing `}`" }
+  }
+}
+
+pub fn Loader.finish(take self) -> Program {
+  // allow(slow-guard): The callees are checked once, for the whole program.
+  Program { functions: take @functions }
+}
+
+// Returns the function that this line begins, if it begins one.
+fn Loader.add_outside(edit self, parsed: Line, file: Str, line: Int) -> Draft? {
+  match parsed {
+    :blank => {}
+    :collectors(names) => for name in names { @declare(name, :collector, line) }
+    :never_collect(names) => for name in names { @declare(name, :nogc, line) }
+    :function(name, parameters) => {
+      function = @id_of(name)
+      if @functions[function].body is some(body) {
+        fail Problem {
+          line,
+          message: "`{name}` is already defined at {body.file}:{body.steps[0].line}",
+        }
+      }
+
+      return Draft.new(function, file, line, parameters)
+    }
+    :variables(_) | :label(_) | :statement(_) | :end => {
+      fail Problem { line, message: "this line belongs inside a function" }
+    }
+  }
+
+  none
+}
+
+fn Loader.add_inside(edit self, edit draft: Draft, parsed: Line, line: Int) {
+  match parsed {
+    :blank => {}
+    :variables(variables) => for variable in variables { draft.add_variable(variable, line) }
+    :label(label) => draft.begin_block(label, line)
+    :statement(statement) => {
+      callee: Size? = if statement.callee is some(name) { @id_of(name) } else { none }
+      draft.add_statement(statement, callee, line)
+    }
+    :end => @functions[draft.function].body = draft.finish(line)
+    :collectors(_) | :never_collect(_) | :function(_, _) => {
+      fail Problem { line, message: "expected the `}` of the function above" }
+    }
+  }
+}
+
+fn Loader.declare(edit self, name: Str, declaration: Declaration, line: Int) {
+  id = @id_of(name)
+  if @functions[id].declared is some(earlier) and earlier != declaration {
+    fail Problem { line, message: "`{name}` is declared both `collector` and `nogc`" }
+  }
+
+  @functions[id].declared = declaration
+}
+
+fn Loader.id_of(edit self, name: Str) -> Size {
+  if @function_ids.get(name) is some(id) { return id }
+  id = @functions.size
+  @function_ids[name] = id
+  @functions.push(Function { name })
+  id
+}
+
+type Slot = pointer(Size) | other
+
+// A function whose `}` is still to come.
+type Draft {
+  function: Size,
+  file: Text,
+  steps: List<Step>,
+  variables: Map<Text, Slot> = Map(),
+  pointers: List<Text> = [],
+  block_starts: Map<Text, Size> = Map(),  // The first step of each block, by its label.
+  jumps: Map<Size, List<Text>> = Map(),   // The labels that each jump names, by its step.
+  is_in_block: Bool = false,
+}
+
+// The first steps stand for the caller, who assigns the parameters. They count as part of the first
+// block, but a jump to that block doesn't repeat them.
+fn Draft.new(function: Size, file: Str, line: Int, parameters: [Variable]) -> Draft {
+  var draft = Draft { function, file, steps: [Step { line, block: 0 }] }
+  for parameter in parameters { draft.add_variable(parameter, line) }
+  for pointer in 0..draft.pointers.size {
+    draft.steps.push(Step { line, block: 0, action: :assign(pointer) })
+  }
+
+  draft
+}
+
+fn Draft.add_variable(edit self, variable: Variable, line: Int) {
+  if @variables.has(variable.name) {
+    fail Problem { line, message: "`{variable.name}` is already declared" }
+  }
+
+  match variable.kind {
+    :int => @variables[variable.name] = :other
+    :ptr => {
+      @variables[variable.name] = :pointer(@pointers.size)
+      @pointers.push(variable.name)
+    }
+  }
+}
+
+fn Draft.begin_block(edit self, label: Str, line: Int) {
+  @check_block_has_ended(line)
+  if @block_starts.has(label) {
+    fail Problem { line, message: "there's already a block `{label}`" }
+  }
+
+  @block_starts[label] = @steps.size
+  @is_in_block = true
+}
+
+fn Draft.check_block_has_ended(self, line: Int) {
+  if @is_in_block {
+    fail Problem { line, message: "the block above has to end with `goto`, `branch` or `return`" }
+  }
+}
+
+fn Draft.add_statement(edit self, statement: Statement, callee: Size?, line: Int) {
+  if not @is_in_block {
+    fail Problem { line, message: "expected a label to begin a block" }
+  }
+
+  reads = statement.reads.filter_map(name => @pointer_named(name, line))
+  action = @action_of(statement, callee, line)
+  if statement.action is :jump(labels) {
+    @jumps[@steps.size] = labels.map(label => "{label}")
+    @is_in_block = false
+  }
+
+  @steps.push(Step { line, block: @block_starts.size - 1, reads, action })
+}
+
+fn Draft.action_of(self, statement: Statement, callee: Size?, line: Int) -> Action {
+  if callee is some(function) {
+    :assign(name) = statement.action else return :call(function, none)
+    return :call(function, @pointer_named(name, line))
+  }
+
+  match statement.action {
+    :nothing => :nothing
+    :jump(_) => :jump
+    :assign(name) => :assign(@pointer_named(name, line) else return :nothing)
+    :assign_null(name) => :assign_null(@pointer_named(name, line) else return :nothing)
+    :register(name) => :register(@root_named(name, line))
+    :unregister(name) => :unregister(@root_named(name, line))
+  }
+}
+
+// Returns none for an `int`.
+fn Draft.pointer_named(self, name: Str, line: Int) -> Size? {
+  slot = @variables.get(name)
+    else fail Problem { line, message: "`{name}` hasn't been declared `ptr` or `int`" }
+  if slot is :pointer(pointer) { pointer } else { none }
+}
+
+fn Draft.root_named(self, name: Str, line: Int) -> Size {
+  @pointer_named(name, line)
+    else fail Problem { line, message: "`{name}` is an `int`, and only a `ptr` can be registered" }
+}
+
+fn Draft.finish(self, line: Int) -> Body {
+  @check_block_has_ended(line)
+  if @block_starts.is_empty() {
+    fail Problem { line, message: "a function needs at least one block" }
+  }
+
+  var successors = List<List<Size>>()
+  for at, step in @steps {
+    if @jumps.get(at) is some(labels) {
+      successors.push(labels.map(label => @start_of(label, step.line)))
+    } else {
+      successors.push([at + 1])
+    }
+  }
+
+  Body {
+    file: @file,
+    pointers: @pointers,
+    labels: @block_starts.keys(),
+    steps: @steps,
+    flow: Graph { successors },
+  }
+}
+
+fn Draft.start_of(self, label: Str, line: Int) -> Size {
+  @block_starts.get(label) else fail Problem { line, message: "there's no block `{label}`" }
+}

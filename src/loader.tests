@@ -1,0 +1,75 @@
+import ./exports { expand, load }
+
+fn problem(text: Str) -> Text {
+  _ = load(text) catch e { return "{e.line}: {e.message}" }
+  "accepted"
+}
+
+// The function's own lines begin at line 3.
+fn problem_inside(lines: Str) -> Text { problem("function f(ptr a, int n) [; top:; {lines}; ]") }
+
+test "a function becomes steps and edges" {
+  loaded = load(
+    "function f(int n, ptr a) [; ptr b; top:; b = call g(a, n); n = b.size; "
+      + "branch n to top, done; done:; return b; ]; nogc g"
+  )
+  expect loaded.functions[1] == Function { name: "g", declared: :nogc }
+  body = try loaded.functions[0].body
+  expect body.pointers == ["a", "b"] and body.labels == ["top", "done"]
+  expect body.steps == [
+    Step { line: 1, block: 0 },
+    Step { line: 1, block: 0, action: :assign(0) },
+    Step { line: 4, block: 0, reads: [0], action: :call(1, 1) },
+    Step { line: 5, block: 0, reads: [1] },
+    Step { line: 6, block: 0, action: :jump },
+    Step { line: 8, block: 1, reads: [1], action: :jump },
+  ]
+  expect body.flow.successors == [[1], [2], [3], [4], [2, 5], []]
+}
+
+test "files share their functions, but not their definitions" {
+  var loader = Loader.new()
+  loader.add_file("a.ir", expand("function f() [; top:; call g(); return; ]"))
+  loader.add_file("b.ir", expand("function g() [; top:; return; ]"))
+  expect loader.add_file("c.ir", expand("; function g() [")) fails Problem {
+    line: 2,
+    message: "`g` is already defined at b.ir:1",
+  }
+
+  expect loader.finish().functions.map(function => function.body is not none) == [true, true]
+}
+
+test "a byte-order mark and CR LF make no difference" {
+  expect load("\u{feff}nogc f\r\nnogc g\r\n") == load("nogc f, g")
+}
+
+test "a function that's cut short or out of place is refused" {
+  expect problem("nogc g; function f() [; top:; return") == "2: this function has no closing `}`"
+  expect problem("function f() [; function g() [") == "2: expected the `}` of the function above"
+  expect problem("function f() [; ]") == "2: a function needs at least one block"
+  expect problem(each("return", "]", "top:", "ptr a")) == "1: this line belongs inside a function"
+}
+
+test "a block begins with a label and ends with a jump" {
+  expect problem_inside("return; use a") == "4: expected a label to begin a block"
+  expect problem_inside(each("use a", "use a; next:; return"))
+    == "4: the block above has to end with `goto`, `branch` or `return`"
+  expect problem_inside("return; top:; return") == "4: there's already a block `top`"
+  expect problem_inside("branch n to top, tip") == "3: there's no block `tip`"
+}
+
+test "a variable is declared once, before it's used" {
+  expect problem_inside(each("use b", "b = a", "b = null", "b = call g()", "unregister b"))
+    == "3: `b` hasn't been declared `ptr` or `int`"
+  expect problem_inside("int a") == "3: `a` is already declared"
+  expect problem_inside("register n") == "3: `n` is an `int`, and only a `ptr` can be registered"
+}
+
+test "declarations may repeat, but not disagree" {
+  expect problem("nogc f; nogc f") == "accepted"
+  expect problem("nogc f; collector f") == "2: `f` is declared both `collector` and `nogc`"
+}
+
+test "a syntax error has its line and column" {
+  expect problem_inside("goto") == "3: expected a name, at column 5"
+}

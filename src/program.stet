@@ -1,0 +1,55 @@
+// An engine's functions, with each name replaced by its position in a list. Variables that aren't
+// object pointers are left out.
+import ./search { Graph, Path, Query, Tree }
+
+// Has every function that the export defines, declares or calls.
+pub data Program { functions: List<Function> }
+  where every function in functions {
+    if function.body is some(body) {
+      every step in body.steps {
+        if step.action is :call(callee, _) { callee < functions.size }
+      }
+    }
+  }
+
+pub data Function { name: Text, declared: Declaration? = none, body: Body? = none }
+
+pub type Declaration = collector | nogc
+
+// A run begins at step 0, and goes on along the edges of `flow`.
+pub data Body {
+  file: Text,
+  pointers: List<Text>,
+  labels: List<Text>,
+  steps: List<Step>,
+  flow: Graph,
+} where steps.size == flow.successors.size and steps.size > 0 and steps[0].action is :nothing
+
+// A step reads its pointers before it takes its action. `block` is a position in `labels`.
+pub data Step { line: Int, block: Size, reads: List<Size> = [], action: Action = :nothing }
+
+pub type Action =
+  | nothing
+  | jump
+  | assign(Size)
+  | assign_null(Size)
+  | register(Size)
+  | unregister(Size)
+  | call(callee: Size, target: Size?)  // The target is assigned once the callee has returned.
+
+// Whether these steps, in this order, are a run of the function as far as `end`.
+pub spec fn Body.is_run(self, run: [Int], end: Int) -> Bool {
+  @flow.has_path(run) and run[0] == 0 and run[run.size - 1] == end
+}
+
+pub spec fn Body.can_run(self, step: Int) -> Bool {
+  any run: Path { @is_run(run.nodes, step) }
+}
+
+// Finds the steps that some run gets to.
+pub fn Body.search_from_entry(self) -> Tree {
+  claim result.graph == @flow and result.query == Query { starts: [0] }
+  claim every step in 0..@steps.size { result.has(step) == @can_run(step) }
+
+  @flow.search(Query { starts: [0] })
+}
