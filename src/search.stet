@@ -118,6 +118,7 @@ pub fn Graph.search(self, query: Query) -> Tree {
     invariant every barrier in query.barriers { marks[barrier] is not :unseen }
     invariant every i in 0..done { is_visited(marks, query.starts[i]) }
 
+    if marks[node] is :visited(_) { continue }
     marks[node] = :visited(visits.size)
     visits.push(Visit { node, parent: none })
   }
@@ -160,7 +161,7 @@ pub fn Graph.search(self, query: Query) -> Tree {
 
 pub fn Tree.has(self, node: Int) -> Bool { @marks.get(node) is some(:visited(_)) }
 
-// The nodes that were found, nearest first.
+// The nodes that were found, each once, nearest first.
 pub fn Tree.nodes(self) -> List<Size> {
   claim every node in result { @graph.has_node(node) and @has(node) }
   claim every node in 0..@graph.successors.size {

@@ -19,6 +19,10 @@ test "a barrier may be a start" {
   expect tree.path_to(1) == [0, 1]
 }
 
+test "a start that's given twice is found once" {
+  expect graph_of([(0, 1)]).search(Query { starts: [0, 0] }).nodes() == [0, 1]
+}
+
 test "a reversed graph leads the other way" {
   tree = graph_of([(0, 1), (1, 2), (2, 3)]).reversed().search(Query { starts: [2] })
   expect tree.nodes() == [2, 1, 0]
