@@ -16,14 +16,16 @@ pub data Function { name: Text, declared: Declaration? = none, body: Body? = non
 
 pub type Declaration = collector | nogc
 
-// A run begins at step 0, and goes on along the edges of `flow`.
+// A run begins at step 0, and goes on along the edges of `flow`. None of them leads back to step 0.
 pub data Body {
   file: Text,
   pointers: List<Text>,
   labels: List<Text>,
   steps: List<Step>,
   flow: Graph,
-} where steps.size == flow.successors.size and steps.size > 0 and steps[0].action is :nothing
+}
+  where steps.size == flow.successors.size and steps.size > 0 and steps[0].action is :nothing,
+    every targets in flow.successors { not targets.has(0) }
 
 // A step reads its pointers before it takes its action. `block` is a position in `labels`.
 pub data Step { line: Int, block: Size, reads: List<Size> = [], action: Action = :nothing }

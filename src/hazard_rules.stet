@@ -1,0 +1,62 @@
+// What a hazard is, in terms of the runs of a function. Only claims use these definitions, and
+// they share no code with the checker that they judge.
+import ./program { Body, Step }
+import ./search { Path }
+
+pub spec fn is_hazard(body: Body, may_collect: [Bool], pointer: Size, call: Int) -> Bool {
+  body.flow.has_node(call)
+    and collects(body.steps[call], may_collect)
+    and any run: Path {
+      body.is_run(run.nodes, call) and not is_registered(body, pointer, run.nodes)
+    }
+    and any run: Path {
+      body.is_run(run.nodes, call) and holds_object(body, pointer, run.nodes)
+    }
+    and any path: Path { leads_to_use(body, pointer, path.nodes, call) }
+}
+
+// Whether the pointer is registered once these steps have run.
+pub spec fn is_registered(body: Body, pointer: Size, run: [Int]) -> Bool {
+  last = run.last() else return false
+  step = body.steps.get(last) else return false
+  if step.action == :register(pointer) { return true }
+  if step.action == :unregister(pointer) { return false }
+  is_registered(body, pointer, run[..run.size - 1])
+}
+
+// Whether these steps have assigned the pointer, and the last that did so didn't assign null.
+pub spec fn holds_object(body: Body, pointer: Size, run: [Int]) -> Bool {
+  last = run.last() else return false
+  step = body.steps.get(last) else return false
+  if overwrites(step, pointer) { return step.action != :assign_null(pointer) }
+  holds_object(body, pointer, run[..run.size - 1])
+}
+
+// Whether this path goes from the call to a later use, with nothing overwriting the pointer first.
+pub spec fn leads_to_use(body: Body, pointer: Size, path: [Int], call: Int) -> Bool {
+  body.flow.has_path(path)
+    and path.size > 1
+    and path[0] == call
+    and body.steps[path[path.size - 1]].reads.has(pointer)
+    and every i in 0..path.size - 1 { not overwrites(body.steps[path[i]], pointer) }
+}
+
+// Whether this path goes to the call from the entry, or from an `unregister` that can run, without
+// registering the pointer.
+pub spec fn leaves_unprotected(body: Body, pointer: Size, path: [Int], call: Int) -> Bool {
+  body.flow.has_path(path)
+    and (path[0] == 0
+      or (body.steps[path[0]].action == :unregister(pointer) and body.can_run(path[0])))
+    and path[path.size - 1] == call
+    and every at in path { body.steps[at].action != :register(pointer) }
+}
+
+pub spec fn overwrites(step: Step, pointer: Size) -> Bool {
+  step.action == :assign(pointer)
+    or step.action == :assign_null(pointer)
+    or (step.action is :call(_, target) and target == pointer)
+}
+
+pub spec fn collects(step: Step, may_collect: [Bool]) -> Bool {
+  step.action is :call(callee, _) and callee < may_collect.size and may_collect[callee]
+}

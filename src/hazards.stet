@@ -1,0 +1,237 @@
+// Finds the hazards in one function, a pointer at a time. Each of the three things that make a
+// hazard is a search of the function's steps:
+// - The pointer is needed, going backward from its uses as far as whatever overwrites it.
+// - It's unprotected, going forward from the entry and each `unregister` as far as a `register`.
+// - It holds an object, going forward from its assignments as far as an assignment of null.
+import ./hazard_rules as rules
+import ./program { Action, Body, Step }
+import ./search { Graph, Path, Query, Tree }
+
+part proofs/hazards
+
+// What the searches for all of a function's pointers share.
+pub type Checker {
+  pub readonly body: read Body,
+  backward: Graph,
+  runs: Tree,
+  mentions: List<List<Size>>,  // For each pointer, the steps that name it.
+}
+  claim is_reversal(@backward, @body.flow)
+  claim every at in 0..@body.steps.size { @runs.has(at) == @body.can_run(at) }
+  claim lists_mentions(@mentions, @body, @body.steps.size)
+
+pub fn Checker.new(body: Body) -> Checker {
+  claim result.body == body
+
+  Checker {
+    body,
+    backward: body.flow.reversed(),
+    runs: body.search_from_entry(),
+    mentions: find_mentions(body),
+  }
+}
+
+// The hazards of one pointer. Their paths are made on request, since together they can be far
+// larger than the function.
+pub type Hazards {
+  pub readonly body: read Body,
+  pub readonly pointer: Size,
+  pub readonly calls: List<Size>,  // The steps that the pointer is held across, in order.
+  needed: Tree,
+  unprotected: Tree,
+}
+  claim is_reversal(@needed.graph, @body.flow) and asks_needed(@needed.query, @body, @pointer)
+  claim @unprotected.graph == @body.flow and asks_unprotected(@unprotected.query, @body, @pointer)
+  claim every call in @calls {
+    is_needed_after(@needed, @body, @pointer, call) and @unprotected.has(call)
+  }
+
+// `may_collect` has a flag for each function. Returns none if the pointer has no hazard.
+pub fn Checker.find(self, pointer: Size, may_collect: [Bool]) -> Hazards? {
+  proved require pointer < @body.pointers.size
+  claim if result is some(found) { found.body == @body and found.pointer == pointer }
+  claim every call: Size {
+    (result is some(found) and found.calls.has(call))
+      == rules.is_hazard(@body, may_collect, pointer, call)
+  }
+
+  needed = @search_needed(pointer)
+  held = @calls_held_across(needed, pointer, may_collect)
+
+  // Most pointers stop here, having cost little more than the steps where they're needed.
+  if held.is_empty() { return none }
+
+  unprotected = @search_unprotected(pointer)
+  exposed = held.filter(call => unprotected.has(call))
+  if exposed.is_empty() { return none }
+
+  holding = @search_holding(pointer)
+  calls = exposed.filter(call => holding.has(call))
+  if calls.is_empty() { return none }
+  Hazards { body: @body, pointer, calls, needed, unprotected }
+}
+
+// A shortest path from the call to a use of the pointer.
+pub fn Hazards.path_to_use(self, call: Size) -> List<Int> {
+  proved require @calls.has(call)
+  claim rules.leads_to_use(@body, @pointer, result, call)
+
+  next = @body.flow.successors[call].first_where(step => @needed.has(step))
+    else panic("the pointer is needed after this call")
+  path = @needed.path_to(next) + [call]
+  proof search_path_leads_to_use(@needed, @body, @pointer, path[..path.size - 1], call, next)
+  prove path[..path.size - 1] + [call] == path
+  path.reversed()
+}
+
+// A shortest path to the call from where the pointer begins to be unprotected.
+pub fn Hazards.unprotected_path(self, call: Size) -> List<Int> {
+  proved require @calls.has(call)
+  claim rules.leaves_unprotected(@body, @pointer, result, call)
+
+  @unprotected.path_to(call)
+}
+
+fn Checker.search_needed(self, pointer: Size) -> Tree {
+  proved require pointer < @body.pointers.size
+  claim result.graph == @backward and asks_needed(result.query, @body, pointer)
+  claim every at in 0..@body.steps.size { result.has(at) == result.query.reaches(@backward, at) }
+
+  @backward.search(Query {
+    starts: @mentions[pointer].filter(at => @body.steps[at].reads.has(pointer)),
+    barriers: @mentions[pointer].filter(at => assigned_by(@body.steps[at].action) == pointer),
+  })
+}
+
+// The calls that may collect, and that the pointer's value is still needed after.
+fn Checker.calls_held_across(self, needed: Tree, pointer: Size, may_collect: [Bool]) -> List<Size> {
+  proved require needed.graph == @backward and asks_needed(needed.query, @body, pointer)
+  proved require every at in 0..@body.steps.size {
+    needed.has(at) == needed.query.reaches(@backward, at)
+  }
+
+  claim every call in result {
+    is_needed_after(needed, @body, pointer, call) and rules.collects(@body.steps[call], may_collect)
+  }
+
+  claim every call in 0..@body.steps.size {
+    result.has(call)
+      == (rules.collects(@body.steps[call], may_collect)
+        and any path: Path { rules.leads_to_use(@body, pointer, path.nodes, call) })
+  }
+
+  prove every call in 0..@body.steps.size {
+    (needed.has(call) and is_needed_after(needed, @body, pointer, call))
+      == any path: Path { rules.leads_to_use(@body, pointer, path.nodes, call) }
+  } by {
+    needed_means_used(needed, @body, pointer, call)
+  }
+
+  needed.nodes()
+    .filter(at => {
+      @body.steps[at].action is :call(callee, target)
+        and may_collect[callee]
+        and target != pointer
+        and @body.flow.successors[at].any(next => needed.has(next))
+    })
+    .sorted()
+}
+
+fn Checker.search_unprotected(self, pointer: Size) -> Tree {
+  proved require pointer < @body.pointers.size
+  claim result.graph == @body.flow and asks_unprotected(result.query, @body, pointer)
+  claim every at in 0..@body.steps.size {
+    result.has(at) == any run: Path {
+      @body.is_run(run.nodes, at) and not rules.is_registered(@body, pointer, run.nodes)
+    }
+  }
+
+  var starts = @mentions[pointer].filter(
+    at => @runs.has(at) and @body.steps[at].action == :unregister(pointer)
+  )
+  starts.push(0)
+  query = Query {
+    starts,
+    barriers: @mentions[pointer].filter(at => @body.steps[at].action == :register(pointer)),
+  }
+
+  prove asks_unprotected(query, @body, pointer)
+  prove every at in 0..@body.steps.size {
+    query.reaches(@body.flow, at) == any run: Path {
+      @body.is_run(run.nodes, at) and not rules.is_registered(@body, pointer, run.nodes)
+    }
+  } by {
+    reached_means_unprotected(query, @body, pointer, at)
+  }
+
+  @body.flow.search(query)
+}
+
+fn Checker.search_holding(self, pointer: Size) -> Tree {
+  proved require pointer < @body.pointers.size
+  claim every at in 0..@body.steps.size {
+    result.has(at) == any run: Path {
+      @body.is_run(run.nodes, at) and rules.holds_object(@body, pointer, run.nodes)
+    }
+  }
+
+  query = Query {
+    starts: @mentions[pointer].filter(
+      at => @runs.has(at)
+        and assigned_by(@body.steps[at].action) == pointer
+        and @body.steps[at].action is not :assign_null(_)
+    ),
+    barriers: @mentions[pointer].filter(at => @body.steps[at].action == :assign_null(pointer)),
+  }
+
+  prove asks_holding(query, @body, pointer)
+  prove every at in 0..@body.steps.size {
+    query.reaches(@body.flow, at) == any run: Path {
+      @body.is_run(run.nodes, at) and rules.holds_object(@body, pointer, run.nodes)
+    }
+  } by {
+    reached_means_holding(query, @body, pointer, at)
+  }
+
+  @body.flow.search(query)
+}
+
+fn assigned_by(action: Action) -> Size? {
+  match action {
+    :assign(pointer) | :assign_null(pointer) => pointer
+    :call(_, target) => target
+    :nothing | :jump | :register(_) | :unregister(_) => none
+  }
+}
+
+fn pointers_in(step: Step) -> List<Size> {
+  claim every pointer: Size {
+    if names(step, pointer) { result.has(pointer) }
+  }
+
+  var pointers = copy step.reads
+  if assigned_by(step.action) is some(pointer) { pointers.push(pointer) }
+  if step.action is :register(pointer) | :unregister(pointer) { pointers.push(pointer) }
+  pointers
+}
+
+fn find_mentions(body: Body) -> List<List<Size>> {
+  claim lists_mentions(result, body, body.steps.size)
+
+  var mentions = List.filled(body.pointers.size, List<Size>())
+  for at, step in body.steps {
+    invariant lists_mentions(mentions, body, at)
+
+    pointers = pointers_in(step)
+    for done, pointer in pointers {
+      invariant lists_mentions(mentions, body, at)
+      invariant every i in 0..done {
+        pointers[i] < mentions.size and mentions[pointers[i]].has(at)
+      }
+
+      mentions[pointer].push(at)
+    }
+  }
+
+  mentions
+}

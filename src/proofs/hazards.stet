@@ -1,0 +1,256 @@
+// Why the three searches find just what hazard_rules says about runs.
+part of hazards
+
+spec fn is_reversal(backward: Graph, flow: Graph) -> Bool {
+  backward.successors.size == flow.successors.size and every from in 0..flow.successors.size {
+    every to in 0..flow.successors.size { backward.has_edge(to, from) == flow.has_edge(from, to) }
+  }
+}
+
+spec fn names(step: Step, pointer: Size) -> Bool {
+  step.reads.has(pointer)
+    or rules.overwrites(step, pointer)
+    or step.action == :register(pointer)
+    or step.action == :unregister(pointer)
+}
+
+// None of the first `count` steps is missing from the list of a pointer that it names.
+spec fn lists_mentions(mentions: [List<Size>], body: Body, count: Int) -> Bool {
+  mentions.size == body.pointers.size
+    and count <= body.steps.size
+    and every steps in mentions {
+      every at in steps { at < body.steps.size }
+    }
+    and every pointer in 0..mentions.size {
+      every at in 0..count {
+        if names(body.steps[at], pointer) { mentions[pointer].has(at) }
+      }
+    }
+}
+
+spec fn asks_needed(query: Query, body: Body, pointer: Size) -> Bool {
+  every at, step in body.steps {
+    query.is_start(at) == step.reads.has(pointer)
+      and query.is_barrier(at) == rules.overwrites(step, pointer)
+  }
+}
+
+spec fn asks_unprotected(query: Query, body: Body, pointer: Size) -> Bool {
+  every at, step in body.steps {
+    query.is_start(at) == (at == 0 or (body.can_run(at) and step.action == :unregister(pointer)))
+      and query.is_barrier(at) == (step.action == :register(pointer))
+  }
+}
+
+spec fn asks_holding(query: Query, body: Body, pointer: Size) -> Bool {
+  every at, step in body.steps {
+    query.is_start(at)
+        == (body.can_run(at)
+          and rules.overwrites(step, pointer)
+          and step.action != :assign_null(pointer))
+      and query.is_barrier(at) == (step.action == :assign_null(pointer))
+  }
+}
+
+spec fn is_needed_after(needed: Tree, body: Body, pointer: Size, call: Int) -> Bool {
+  body.flow.has_node(call)
+    and not rules.overwrites(body.steps[call], pointer)
+    and any next in body.flow.successors[call] { needed.has(next) }
+}
+
+proof fn search_path_leads_to_use(
+  needed: Tree,
+  body: Body,
+  pointer: Size,
+  path: [Int],
+  call: Int,
+  next: Int,
+) {
+  require is_reversal(needed.graph, body.flow) and asks_needed(needed.query, body, pointer)
+  require needed.query.allows(needed.graph, path, next)
+  require body.flow.has_edge(call, next) and not rules.overwrites(body.steps[call], pointer)
+  claim rules.leads_to_use(body, pointer, (path + [call]).reversed(), call)
+
+  spec longer = path + [call]
+  prove needed.query.allows(needed.graph, longer, call)
+  prove body.flow.has_path(longer.reversed())
+}
+
+proof fn needed_means_used(needed: Tree, body: Body, pointer: Size, call: Int) {
+  require is_reversal(needed.graph, body.flow) and asks_needed(needed.query, body, pointer)
+  require every at in 0..body.steps.size {
+    needed.has(at) == needed.query.reaches(needed.graph, at)
+  }
+
+  require body.flow.has_node(call)
+  claim (needed.has(call) and is_needed_after(needed, body, pointer, call))
+    == any path: Path { rules.leads_to_use(body, pointer, path.nodes, call) }
+
+  prove every next in body.flow.successors[call] {
+    every found: Path {
+      if needed.query.allows(needed.graph, found.nodes, next)
+          and not rules.overwrites(body.steps[call], pointer) {
+        any path: Path { rules.leads_to_use(body, pointer, path.nodes, call) }
+      }
+    }
+  } by {
+    search_path_leads_to_use(needed, body, pointer, found.nodes, call, next)
+    prove rules.leads_to_use(
+      body,
+      pointer,
+      Path { nodes: (found.nodes + [call]).reversed() }.nodes,
+      call,
+    )
+  }
+
+  prove every path: Path {
+    if rules.leads_to_use(body, pointer, path.nodes, call) {
+      needed.has(call) and is_needed_after(needed, body, pointer, call)
+    }
+  } by {
+    prove needed.query.allows(needed.graph, Path { nodes: path.nodes.reversed() }.nodes, call)
+    prove needed.query.allows(
+      needed.graph,
+      Path { nodes: path.nodes[1..].reversed() }.nodes,
+      path.nodes[1],
+    )
+    prove needed.has(path.nodes[1])
+  }
+}
+
+// Whether the run has passed one of the query's starts, and no barrier since.
+spec fn is_past_start(query: Query, run: [Int]) -> Bool {
+  last = run.last() else return false
+  query.is_start(last) or (not query.is_barrier(last) and is_past_start(query, run[..run.size - 1]))
+}
+
+proof fn past_start_is_reached(query: Query, body: Body, run: [Int], end: Int) {
+  require body.is_run(run, end) and is_past_start(query, run)
+  claim query.reaches(body.flow, end)
+  decreases run.size
+
+  if query.is_start(end) {
+    prove query.allows(body.flow, Path { nodes: [end] }.nodes, end)
+  } else {
+    past_start_is_reached(query, body, run[..run.size - 1], run[run.size - 2])
+    prove every path: Path {
+      if query.allows(body.flow, path.nodes, run[run.size - 2]) { query.reaches(body.flow, end) }
+    } by {
+      prove query.allows(body.flow, Path { nodes: path.nodes + [end] }.nodes, end)
+    }
+  }
+}
+
+proof fn reached_is_past_start(query: Query, body: Body, path: [Int], end: Int) {
+  require query.allows(body.flow, path, end) and body.can_run(path[0])
+  claim any run: Path {
+    body.is_run(run.nodes, end) and is_past_start(query, run.nodes)
+  }
+
+  decreases path.size
+
+  if path.size > 1 {
+    reached_is_past_start(query, body, path[..path.size - 1], path[path.size - 2])
+    prove every before: Path {
+      if body.is_run(before.nodes, path[path.size - 2]) and is_past_start(query, before.nodes) {
+        any run: Path {
+          body.is_run(run.nodes, end) and is_past_start(query, run.nodes)
+        }
+      }
+    } by {
+      spec longer = Path { nodes: before.nodes + [end] }
+      prove longer.nodes[..longer.nodes.size - 1] == before.nodes
+      prove body.is_run(longer.nodes, end) and is_past_start(query, longer.nodes)
+    }
+  }
+}
+
+proof fn reached_means_past_start(query: Query, body: Body, end: Int) {
+  require every at in 0..body.steps.size {
+    if query.is_start(at) { body.can_run(at) }
+  }
+
+  claim query.reaches(body.flow, end) == any run: Path {
+    body.is_run(run.nodes, end) and is_past_start(query, run.nodes)
+  }
+
+  prove every run: Path {
+    if body.is_run(run.nodes, end) and is_past_start(query, run.nodes) {
+      query.reaches(body.flow, end)
+    }
+  } by {
+    past_start_is_reached(query, body, run.nodes, end)
+  }
+
+  prove every path: Path {
+    if query.allows(body.flow, path.nodes, end) {
+      any run: Path {
+        body.is_run(run.nodes, end) and is_past_start(query, run.nodes)
+      }
+    }
+  } by {
+    reached_is_past_start(query, body, path.nodes, end)
+  }
+}
+
+proof fn run_shows_it_can_run(body: Body, run: [Int], end: Int) {
+  require body.is_run(run, end)
+  claim body.can_run(end)
+
+  prove body.is_run(Path { nodes: run }.nodes, end)
+}
+
+proof fn past_start_is_unprotected(query: Query, body: Body, pointer: Size, run: [Int], end: Int) {
+  require asks_unprotected(query, body, pointer) and body.is_run(run, end)
+  claim is_past_start(query, run) == not rules.is_registered(body, pointer, run)
+  decreases run.size
+
+  run_shows_it_can_run(body, run, end)
+  if run.size > 1 {
+    past_start_is_unprotected(query, body, pointer, run[..run.size - 1], run[run.size - 2])
+  }
+}
+
+proof fn reached_means_unprotected(query: Query, body: Body, pointer: Size, end: Int) {
+  require asks_unprotected(query, body, pointer)
+  claim query.reaches(body.flow, end) == any run: Path {
+    body.is_run(run.nodes, end) and not rules.is_registered(body, pointer, run.nodes)
+  }
+
+  run_shows_it_can_run(body, [0], 0)
+  reached_means_past_start(query, body, end)
+  prove every run: Path {
+    if body.is_run(run.nodes, end) {
+      is_past_start(query, run.nodes) == not rules.is_registered(body, pointer, run.nodes)
+    }
+  } by {
+    past_start_is_unprotected(query, body, pointer, run.nodes, end)
+  }
+}
+
+proof fn past_start_is_holding(query: Query, body: Body, pointer: Size, run: [Int], end: Int) {
+  require asks_holding(query, body, pointer) and body.is_run(run, end)
+  claim is_past_start(query, run) == rules.holds_object(body, pointer, run)
+  decreases run.size
+
+  run_shows_it_can_run(body, run, end)
+  if run.size > 1 {
+    past_start_is_holding(query, body, pointer, run[..run.size - 1], run[run.size - 2])
+  }
+}
+
+proof fn reached_means_holding(query: Query, body: Body, pointer: Size, end: Int) {
+  require asks_holding(query, body, pointer)
+  claim query.reaches(body.flow, end) == any run: Path {
+    body.is_run(run.nodes, end) and rules.holds_object(body, pointer, run.nodes)
+  }
+
+  reached_means_past_start(query, body, end)
+  prove every run: Path {
+    if body.is_run(run.nodes, end) {
+      is_past_start(query, run.nodes) == rules.holds_object(body, pointer, run.nodes)
+    }
+  } by {
+    past_start_is_holding(query, body, pointer, run.nodes, end)
+  }
+}
