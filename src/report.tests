@@ -1,0 +1,71 @@
+import ./exports { load }
+
+fn report_of(text: Str) -> Text {
+  var report = ""
+  _ = write_report(load(text), piece => report.add(piece))
+  report
+}
+
+test "a hazard comes with its paths and the calls that lead to the collector" {
+  report = report_of(
+    "function f(ptr p) [; top:; register p; goto again; again:; call g(); branch 1 to more, out; "
+      + "more:; unregister p; goto again; out:; return p; ]; "
+      + "function g() [; top:; goto live; dead:; call gc(); return; live:; call gc(); return; ]; "
+      + "collector gc"
+  )
+  expect report == """
+    x.ir:6: hazard in f: `p` is held across a call to g
+      unprotected since line 9: more -> again
+      used later at line 12: again -> out
+      calls that lead to a collection:
+        x.ir:6: f calls g
+        x.ir:21: g calls gc, the collector
+
+    1 hazard in 2 functions, of which 2 may collect
+
+    """
+}
+
+test "a loop and an unknown function are shown as such" {
+  expect report_of("function f(ptr p) [; top:; use p; call mystery(); goto top; ]") == """
+    x.ir:4: hazard in f: `p` is held across a call to mystery
+      unprotected since entry: top
+      used later at line 3: top -> top
+      calls that lead to a collection:
+        x.ir:4: f calls mystery, which is unknown and assumed to collect
+
+    1 hazard in 1 function, of which 1 may collect
+
+    """
+}
+
+test "a nogc that the body contradicts gets a warning" {
+  expect report_of("nogc f; collector gc; function f() [; top:; call gc(); return; ]") == """
+    x.ir:3: warning: f is declared `nogc`, but its body may collect
+      calls that lead to a collection:
+        x.ir:5: f calls gc, the collector
+
+    0 hazards in 1 function, of which 1 may collect
+
+    """
+  expect report_of("nogc f; function f() [; top:; return; ]")
+    == "0 hazards in 1 function, of which 0 may collect\n"
+}
+
+test "hazards come by function, then by pointer, then by line" {
+  rest = "(ptr a, ptr b) [; top:; call gc(); call gc(); use b, a; return; ]"
+  report = report_of("collector g; function f{rest}; function g{rest}")
+  expect report.lines()
+      .filter(line => line.contains("hazard in"))
+      .map(line => "{line.cut_text(" is ").0}")
+    == [
+      "x.ir:4: hazard in f: `a`",
+      "x.ir:5: hazard in f: `a`",
+      "x.ir:4: hazard in f: `b`",
+      "x.ir:5: hazard in f: `b`",
+      "x.ir:11: hazard in g: `a`",
+      "x.ir:12: hazard in g: `a`",
+      "x.ir:11: hazard in g: `b`",
+      "x.ir:12: hazard in g: `b`",
+    ]
+}
