@@ -1,0 +1,60 @@
+#!/usr/bin/env python3
+# Runs the built program, $PROGRAM, on exports as large as a real engine's, in several shapes.
+import os
+import subprocess
+import time
+
+
+def check(shape, lines, summary):
+    with open("large.ir", "w") as export:
+        export.write("collector gc\nnogc strlen\n")
+        export.writelines(line + "\n" for line in lines)
+    began = time.monotonic()
+    run = subprocess.run(
+        [os.environ["PROGRAM"], "large.ir"], capture_output=True, text=True, timeout=60
+    )
+    print(f"{shape}: {time.monotonic() - began:.1f} s")
+    assert run.returncode == 1, (shape, run.returncode, run.stderr)
+    report = run.stdout.splitlines()
+    assert report[-1] == summary, (shape, report[-1])
+    return report
+
+
+# Each function calls the next, and the last collects. Only the first forgets to register.
+def deep_calls(count):
+    for i in range(count):
+        callee = f"f{i + 1}" if i + 1 < count else "gc"
+        yield from (f"function f{i}(ptr p) {{", "ptr q", "top:")
+        yield "register p" if i > 0 else "use p"
+        yield from (f"q = call {callee}(p)", "q.next = p", "unregister p")
+        yield from ("call strlen(q)", "return q", "}")
+
+
+# An interpreter's loop, with a case and a registered pointer for each opcode. The last case
+# unregisters `frame`, which makes a hazard of the call in every case.
+def interpreter(count):
+    yield from ("function run(ptr frame) {", "top:", "register frame", "goto dispatch", "dispatch:")
+    yield "branch frame.opcode to leave, " + ", ".join(f"op{i}" for i in range(count))
+    for i in range(count):
+        yield from (f"op{i}:", f"ptr t{i}", f"t{i} = frame.top", f"register t{i}", "call gc()")
+        yield from (f"frame.top = t{i}", f"unregister t{i}", "goto dispatch")
+    yield from ("leave:", "unregister frame", "goto dispatch", "}")
+
+
+# A long row of blocks, with one pointer that's held from the first to the last.
+def long_path(count):
+    yield from ("function f(ptr p) {", "top:", "call gc()", "goto b0")
+    for i in range(count):
+        yield from (f"b{i}:", f"goto b{i + 1}")
+    yield from (f"b{count}:", "return p", "}")
+
+
+report = check(
+    "deep calls", deep_calls(100_000), "1 hazard in 100,000 functions, of which 100,000 may collect"
+)
+assert sum(" calls " in line for line in report[4:]) == 100_000
+
+check("interpreter", interpreter(5_000), "5,000 hazards in 1 function, of which 1 may collect")
+
+report = check("long path", long_path(200_000), "1 hazard in 1 function, of which 1 may collect")
+assert report[2].count(" -> ") == 200_001
