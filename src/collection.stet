@@ -47,8 +47,6 @@ pub fn Collection.of(program: Program) -> Collection {
 
   var collectors = List<Size>(), unknowns = List<Size>()
   for id, function in program.functions {
-    invariant every start in collectors { start < id and ends_chain(program.functions[start]) }
-    invariant every start in unknowns { start < id and ends_chain(program.functions[start]) }
     invariant every other in 0..id {
       if ends_chain(program.functions[other]) { collectors.has(other) or unknowns.has(other) }
     }
@@ -65,7 +63,6 @@ pub fn Collection.of(program: Program) -> Collection {
   from_unknowns = callers.search(Query { starts: unknowns })
   may_collect =
     List.filled_by(program.functions.size, id => from_collectors.has(id) or from_unknowns.has(id))
-  prove searches_callers(program, from_collectors) and searches_callers(program, from_unknowns)
   prove every id in 0..program.functions.size {
     if may_collect[id] { leads_to_collection(program, id) }
   } by {
@@ -92,7 +89,6 @@ pub fn Collection.chain_from(self, function: Size) -> List<Int> {
 
   tree = if @from_collectors.has(function) { @from_collectors } else { @from_unknowns }
   path = tree.path_to(function)
-  proof path_is_chain(@program, tree, path, function)
   path.reversed()
 }
 
@@ -107,17 +103,6 @@ fn call_graph(program: Program) -> Graph {
   var successors = List<List<Size>>()
   for id, function in program.functions {
     invariant successors.size == id
-    invariant every other in 0..id {
-      every callee in successors[other] {
-        callee < program.functions.size and calls(program.functions[other], callee)
-      }
-    }
-
-    invariant every other in 0..id {
-      every callee in 0..program.functions.size {
-        if calls(program.functions[other], callee) { successors[other].has(callee) }
-      }
-    }
 
     successors.push(callees_of(function))
   }
@@ -135,11 +120,6 @@ fn callees_of(function: Function) -> List<Size> {
   runs = body.search_from_entry()
   var callees = List<Size>()
   for at, step in body.steps {
-    invariant every callee in callees { calls(function, callee) }
-    invariant every i in 0..at {
-      if body.can_run(i) and body.steps[i].action is :call(callee, _) { callees.has(callee) }
-    }
-
     if runs.has(at) and step.action is :call(callee, _) { callees.push(callee) }
   }
 
@@ -175,7 +155,6 @@ proof fn found_has_chain(program: Program, tree: Tree, function: Int) {
     }
   } by {
     path_is_chain(program, tree, path.nodes, function)
-    prove is_chain(program, Path { nodes: path.nodes.reversed() }.nodes, function)
   }
 }
 

@@ -80,7 +80,6 @@ pub fn Hazards.path_to_use(self, call: Size) -> List<Int> {
     else panic("the pointer is needed after this call")
   path = @needed.path_to(next) + [call]
   proof search_path_leads_to_use(@needed, @body, @pointer, path[..path.size - 1], call, next)
-  prove path[..path.size - 1] + [call] == path
   path.reversed()
 }
 
@@ -220,8 +219,6 @@ fn find_mentions(body: Body) -> List<List<Size>> {
 
   var mentions = List.filled(body.pointers.size, List<Size>())
   for at, step in body.steps {
-    invariant lists_mentions(mentions, body, at)
-
     pointers = pointers_in(step)
     for done, pointer in pointers {
       invariant lists_mentions(mentions, body, at)

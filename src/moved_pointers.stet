@@ -80,15 +80,11 @@ proof fn moved_and_used_is_hazard(
   decreases count
 
   if count > 0 and after_run(body, may_collect, pointer, run[..count]).value is :moved(call) {
-    prove run[..count][..count - 1] == run[..count - 1]
-    prove not overwrites(body.steps[run[count - 1]], pointer)
     if after_run(body, may_collect, pointer, run[..count - 1]).value is :moved(_) {
       moved_and_used_is_hazard(body, may_collect, pointer, run, count - 1)
     } else {
       spec to_call = Path { nodes: run[..count] }
       agrees_with_rules(body, may_collect, pointer, to_call.nodes)
-      prove call == run[count - 1] and collects(body.steps[call], may_collect)
-      prove body.is_run(to_call.nodes, call)
       prove leads_to_use(body, pointer, Path { nodes: run[count - 1..] }.nodes, call)
     }
   }

@@ -30,17 +30,7 @@ pub fn Graph.reversed(self) -> Graph {
 
   var sources = List.filled(@successors.size, List<Size>())
   for from, targets in @successors {
-    invariant sources.size == @successors.size
-    invariant every to in 0..sources.size {
-      every source in sources[to] { source < from and @has_edge(source, to) }
-    }
-
-    invariant every source in 0..from {
-      every to in @successors[source] { sources[to].has(source) }
-    }
-
-    for done, to in targets {
-      invariant sources.size == @successors.size
+    for to in targets {
       invariant every node in 0..sources.size {
         every source in sources[node] { source <= from and @has_edge(source, node) }
       }
@@ -48,8 +38,6 @@ pub fn Graph.reversed(self) -> Graph {
       invariant every source in 0..from {
         every node in @successors[source] { sources[node].has(source) }
       }
-
-      invariant every i in 0..done { sources[targets[i]].has(from) }
 
       sources[to].push(from)
     }
@@ -179,9 +167,7 @@ pub fn Tree.path_to(self, node: Size) -> List<Int> {
   :visited(last) = @marks[node] else panic("the search found this node")
   var path: List<Int> = [node], at = last
   while @visits[at].parent is some(parent) {
-    invariant at < @visits.size and path.size > 0
     invariant path[0] == node and path[path.size - 1] == @visits[at].node
-    invariant every step in path { @graph.has_node(step) }
     invariant every i in 1..path.size {
       @graph.has_edge(path[i], path[i - 1]) and not @query.is_barrier(path[i - 1])
     }
@@ -241,25 +227,11 @@ spec fn Tree.route(self, at: Int) -> [Int] {
   if visit.parent is some(parent) { @route(parent) + [visit.node] } else { [visit.node] }
 }
 
-proof fn finds_each_node(tree: Tree, path: [Int], end: Int, at: Int) {
-  require tree.query.allows(tree.graph, path, end) and 0 <= at < path.size
-  claim is_visited(tree.marks, path[at])
-  decreases at
-
-  if at > 0 { finds_each_node(tree, path, end, at - 1) }
-}
-
 proof fn finds_what_is_reached(tree: Tree, node: Int) {
   require tree.graph.has_node(node)
   claim tree.has(node) == tree.query.reaches(tree.graph, node)
 
   if tree.marks[node] is :visited(at) {
     prove tree.query.allows(tree.graph, Path { nodes: tree.route(at) }.nodes, node)
-  }
-
-  prove every path: Path {
-    if tree.query.allows(tree.graph, path.nodes, node) { is_visited(tree.marks, node) }
-  } by {
-    finds_each_node(tree, path.nodes, node, path.nodes.size - 1)
   }
 }

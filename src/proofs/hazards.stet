@@ -70,10 +70,6 @@ proof fn search_path_leads_to_use(
   require needed.query.allows(needed.graph, path, next)
   require body.flow.has_edge(call, next) and not rules.overwrites(body.steps[call], pointer)
   claim rules.leads_to_use(body, pointer, (path + [call]).reversed(), call)
-
-  spec longer = path + [call]
-  prove needed.query.allows(needed.graph, longer, call)
-  prove body.flow.has_path(longer.reversed())
 }
 
 proof fn needed_means_used(needed: Tree, body: Body, pointer: Size, call: Int) {
@@ -95,12 +91,6 @@ proof fn needed_means_used(needed: Tree, body: Body, pointer: Size, call: Int) {
     }
   } by {
     search_path_leads_to_use(needed, body, pointer, found.nodes, call, next)
-    prove rules.leads_to_use(
-      body,
-      pointer,
-      Path { nodes: (found.nodes + [call]).reversed() }.nodes,
-      call,
-    )
   }
 
   prove every path: Path {
@@ -114,7 +104,6 @@ proof fn needed_means_used(needed: Tree, body: Body, pointer: Size, call: Int) {
       Path { nodes: path.nodes[1..].reversed() }.nodes,
       path.nodes[1],
     )
-    prove needed.has(path.nodes[1])
   }
 }
 
@@ -159,7 +148,6 @@ proof fn reached_is_past_start(query: Query, body: Body, path: [Int], end: Int) 
       }
     } by {
       spec longer = Path { nodes: before.nodes + [end] }
-      prove longer.nodes[..longer.nodes.size - 1] == before.nodes
       prove body.is_run(longer.nodes, end) and is_past_start(query, longer.nodes)
     }
   }
@@ -196,8 +184,6 @@ proof fn reached_means_past_start(query: Query, body: Body, end: Int) {
 proof fn run_shows_it_can_run(body: Body, run: [Int], end: Int) {
   require body.is_run(run, end)
   claim body.can_run(end)
-
-  prove body.is_run(Path { nodes: run }.nodes, end)
 }
 
 proof fn past_start_is_unprotected(query: Query, body: Body, pointer: Size, run: [Int], end: Int) {
@@ -205,7 +191,6 @@ proof fn past_start_is_unprotected(query: Query, body: Body, pointer: Size, run:
   claim is_past_start(query, run) == not rules.is_registered(body, pointer, run)
   decreases run.size
 
-  run_shows_it_can_run(body, run, end)
   if run.size > 1 {
     past_start_is_unprotected(query, body, pointer, run[..run.size - 1], run[run.size - 2])
   }
@@ -233,7 +218,6 @@ proof fn past_start_is_holding(query: Query, body: Body, pointer: Size, run: [In
   claim is_past_start(query, run) == rules.holds_object(body, pointer, run)
   decreases run.size
 
-  run_shows_it_can_run(body, run, end)
   if run.size > 1 {
     past_start_is_holding(query, body, pointer, run[..run.size - 1], run[run.size - 2])
   }
