@@ -9,7 +9,8 @@
 - **Is a variable that holds no object a hazard?** We say no. If it's null or unassigned on every
   path to a call, the collector has nothing to move.
 - **Can a declaration overrule an exported body?** We say no. `nogc` speaks only for unknown
-  functions, so a wrong one can't hide a collection that the export shows.
+  functions, so a wrong one can't hide a collection that the export shows. It gets a warning, which
+  doesn't change the exit code.
 
 ## Rules that must always hold
 1. If some run of a function could use a pointer that the collector has moved, I'm told.
@@ -19,4 +20,16 @@
 4. A function may collect exactly when its calls can lead to the collector, or to an unknown
    function that nobody declared safe.
 5. The path to the use and the calls to the collector that a report shows are really in my code.
-6. An export that's damaged or misspelled is refused, and never passes as free of hazards.
+6. An export that's empty or breaks the format is refused, and never passes as free of hazards.
+
+## Other rules
+- There's one hazard for each pointer and call. It shows a nearest use, though there may be others.
+- Hazards come by file name and function, then by pointer as declared, then by line.
+- The chain of calls is the shortest to a collector. Only if there's none is it to an unknown function.
+- Code that can't be reached from a function's first block is ignored, calls included.
+- A parameter begins unregistered and holding an object, whatever its caller has registered. A local
+  begins with no object. Any assignment but a plain `x = null` may give it one.
+- Passing a pointer to a call isn't a use after that call. The callee has to protect its own copy.
+- Every call is assumed to return.
+- A function may be defined only once, and can't be declared both `collector` and `nogc`.
+- Only the first mistake in the input is reported.
