@@ -20,7 +20,7 @@
 4. A function may collect exactly when its calls can lead to the collector, or to an unknown
    function that nobody declared safe.
 5. The path to the use and the calls to the collector that a report shows are really in my code.
-6. An export that's empty or breaks the format is refused, and never passes as free of hazards.
+6. Input that breaks the format or defines no function is refused, and never passes as hazard-free.
 
 ## Other rules
 - There's one hazard for each pointer and call. It shows a nearest use, though there may be others.
