@@ -166,3 +166,15 @@ proof fn chain_is_found(program: Program, tree: Tree, chain: [Int], function: In
     prove tree.query.allows(tree.graph, Path { nodes: chain.reversed() }.nodes, function)
   }
 }
+
+pub proof fn caller_leads_to_collection(program: Program, caller: Int, callee: Int) {
+  require 0 <= caller < program.functions.size and calls(program.functions[caller], callee)
+  require leads_to_collection(program, callee)
+  claim leads_to_collection(program, caller)
+
+  prove every chain: Path {
+    if is_chain(program, chain.nodes, callee) { leads_to_collection(program, caller) }
+  } by {
+    prove is_chain(program, Path { nodes: [caller] + chain.nodes }.nodes, caller)
+  }
+}

@@ -1,7 +1,21 @@
 // What a hazard is, in terms of the runs of a function. Only claims use these definitions, and
 // they share no code with the checker that they judge.
-import ./program { Body, Step }
+import ./collection { caller_leads_to_collection, leads_to_collection }
+import ./program { Body, Program, Step }
 import ./search { Path }
+
+// Whether this step of this function is a hazard for this pointer.
+pub spec fn has_hazard(program: Program, function: Int, pointer: Size, call: Int) -> Bool {
+  0 <= function < program.functions.size
+    and program.functions[function].body is some(body)
+    and pointer < body.pointers.size
+    and is_hazard(body, collecting(program), pointer, call)
+}
+
+// A flag for each function, which says whether it may collect.
+pub spec fn collecting(program: Program) -> [Bool] {
+  range_list(0, program.functions.size).map(id => leads_to_collection(program, id))
+}
 
 pub spec fn is_hazard(body: Body, may_collect: [Bool], pointer: Size, call: Int) -> Bool {
   body.flow.has_node(call)
@@ -59,4 +73,16 @@ pub spec fn overwrites(step: Step, pointer: Size) -> Bool {
 
 pub spec fn collects(step: Step, may_collect: [Bool]) -> Bool {
   step.action is :call(callee, _) and callee < may_collect.size and may_collect[callee]
+}
+
+// A function that can't collect has no hazard, so it needn't be checked.
+pub proof fn hazard_means_collection(program: Program, function: Int, pointer: Size, call: Int) {
+  require has_hazard(program, function, pointer, call)
+  claim leads_to_collection(program, function)
+
+  if program.functions[function].body is some(body)
+      and body.steps[call].action is :call(callee, _) {
+    prove body.can_run(call)
+    caller_leads_to_collection(program, function, callee)
+  }
 }

@@ -1,32 +1,128 @@
 // Checks every function of a program, and words what it finds.
-import ./collection { Collection }
+import ./collection { Collection, leads_to_collection }
+import ./hazard_rules as rules
 import ./hazards { Checker, Hazards }
 import ./program { Body, Function, Program }
 
 // Passes the report to `write` a piece at a time, and returns the number of hazards.
 pub fn write_report<E>(program: Program, write: fn(Str) fails E) -> Int {
-  collection = Collection.of(program)
-  chains = Chains { program, collection, call_lines: first_call_lines(program) }
-  defined = defined_in_order(program)
-  var hazard_count = 0
-  for id in defined {
-    function = program.functions[id]
-    body = body_of(function)
-    if not collection.may_collect[id] { continue }
-    if function.declared == :nogc { write(chains.describe_wrong_declaration(id)) }
-
-    checker = Checker.new(body)
-    for pointer in 0..body.pointers.size {
-      found = checker.find(pointer, collection.may_collect) else continue
-      for call in found.calls {
-        write(describe_hazard(chains, function, found, call))
-        hazard_count += 1
+  // Every hazard is written, of every pointer in every function.
+  claim if succeeds {
+    every id in 0..program.functions.size {
+      every pointer: Size, call: Size {
+        if rules.has_hazard(program, id, pointer, call) { is_written(program, id, pointer, call) }
       }
     }
   }
 
-  write(summary(hazard_count, defined.size, defined.count(id => collection.may_collect[id])))
+  // Nothing else is called a hazard.
+  claim before write_hazard(id: id, found: found, call: call) {
+    rules.has_hazard(program, id, found.pointer, call)
+  }
+
+  claim if succeeds { result == write_hazard.calls.size and put never failed }
+
+  collection = Collection.of(program)
+  chains = Chains { program, collection, call_lines: first_call_lines(program) }
+  defined = defined_in_order(program)
+  var hazard_count = 0
+  prove collection.may_collect == rules.collecting(program)
+  for done, id in defined {
+    invariant hazard_count == write_hazard.calls.size and put never failed
+    invariant every i in 0..done {
+      every pointer: Size, call: Size {
+        if rules.has_hazard(program, defined[i], pointer, call) {
+          is_written(program, defined[i], pointer, call)
+        }
+      }
+    }
+
+    prove every pointer: Size, call: Size {
+      if rules.has_hazard(program, id, pointer, call) { leads_to_collection(program, id) }
+    } by {
+      rules.hazard_means_collection(program, id, pointer, call)
+    }
+
+    if not collection.may_collect[id] { continue }
+    if program.functions[id].declared == :nogc { put(chains.describe_wrong_declaration(id), write) }
+    hazard_count += write_hazards_in(chains, id, write)
+  }
+
+  put(summary(hazard_count, defined.size, defined.count(id => collection.may_collect[id])), write)
   hazard_count
+}
+
+// Returns the number of hazards.
+fn write_hazards_in<E>(chains: Chains, id: Size, write: fn(Str) fails E) -> Int {
+  proved require chains.collection.may_collect == rules.collecting(chains.program)
+  claim if succeeds {
+    every pointer: Size, call: Size {
+      if rules.has_hazard(chains.program, id, pointer, call) {
+        is_written(chains.program, id, pointer, call)
+      }
+    }
+  }
+
+  claim before write_hazard(id: function, found: found, call: call) {
+    function == id and rules.has_hazard(chains.program, id, found.pointer, call)
+  }
+
+  claim if succeeds { result == write_hazard.calls.size and put never failed }
+
+  body = body_of(chains.program.functions[id])
+  checker = Checker.new(body)
+  var hazard_count = 0
+  for pointer in 0..body.pointers.size {
+    invariant hazard_count == write_hazard.calls.size and put never failed
+    invariant every earlier: Size, call: Size {
+      if earlier < pointer and rules.has_hazard(chains.program, id, earlier, call) {
+        is_written(chains.program, id, earlier, call)
+      }
+    }
+
+    found = checker.find(pointer, chains.collection.may_collect) else continue
+    for done, call in found.calls {
+      invariant hazard_count == write_hazard.calls.size and put never failed
+      invariant every earlier: Size, at: Size {
+        if earlier < pointer and rules.has_hazard(chains.program, id, earlier, at) {
+          is_written(chains.program, id, earlier, at)
+        }
+      }
+
+      invariant every i in 0..done { is_written(chains.program, id, pointer, found.calls[i]) }
+
+      write_hazard(chains, id, found, call, write)
+      hazard_count += 1
+    }
+  }
+
+  hazard_count
+}
+
+fn write_hazard<E>(chains: Chains, id: Size, found: Hazards, call: Size, write: fn(Str) fails E) {
+  proved require found.calls.has(call)
+  proved require id < chains.program.functions.size
+    and chains.program.functions[id].body is some(body)
+    and body == found.body
+  claim if succeeds { is_written(chains.program, id, found.pointer, call) }
+
+  put(describe_hazard(chains, chains.program.functions[id], found, call), write)
+}
+
+// A claim can't name the calls of `write`, so it names this function's.
+fn put<E>(piece: Str, write: fn(Str) fails E) { write(piece) }
+
+// Whether some piece of the report began by naming this hazard's file, line, function and pointer.
+spec fn is_written(program: Program, id: Int, pointer: Size, call: Int) -> Bool {
+  any put(piece) returned _ { announces(piece, program, id, pointer, call) }
+}
+
+spec fn announces(text: [u8], program: Program, id: Int, pointer: Size, call: Int) -> Bool {
+  program.functions.get(id) is some(function)
+    and function.body is some(body)
+    and body.steps.get(call) is some(step)
+    and body.pointers.get(pointer) is some(name)
+    and text.starts_with("{body.file}:{step.line}: hazard in {function.name}: `{name}` is held")
 }
 
 fn summary(hazard_count: Int, function_count: Int, collecting_count: Int) -> Text {
@@ -36,6 +132,9 @@ fn summary(hazard_count: Int, function_count: Int, collecting_count: Int) -> Tex
 }
 
 fn defined_in_order(program: Program) -> List<Size> {
+  claim every id in result { id < program.functions.size }
+  claim every id, function in program.functions { result.has(id) == (function.body is not none) }
+
   var ids = List<Size>()
   for id, function in program.functions {
     if function.body is not none { ids.push(id) }

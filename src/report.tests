@@ -6,6 +6,11 @@ fn report_of(text: Str) -> Text {
   report
 }
 
+// The first line of each hazard and warning.
+fn headings(report: Str) -> List<Text> {
+  report.lines().filter(line => line.starts_with("x.ir")).map(line => copy line)
+}
+
 test "a hazard comes with its paths and the calls that lead to the collector" {
   report = report_of(
     "function f(ptr p) [; top:; register p; goto again; again:; call g(); branch 1 to more, out; "
@@ -50,6 +55,23 @@ test "a nogc that the body contradicts gets a warning" {
     """
   expect report_of("nogc f; function f() [; top:; return; ]")
     == "0 hazards in 1 function, of which 0 may collect\n"
+}
+
+test "a function's hazards follow the warning about its nogc" {
+  report = report_of("nogc f; function f(ptr p) [; top:; call g(); return p; ]")
+  expect headings(report) == [
+    "x.ir:2: warning: f is declared `nogc`, but its body may collect",
+    "x.ir:4: hazard in f: `p` is held across a call to g",
+  ]
+}
+
+test "each of a hundred pointers is checked" {
+  names = List.filled_by(100, i => "p{i}")
+  parameters = names.map(name => "ptr {name}").join(", ")
+  report =
+    report_of("function f({parameters}) [; top:; call g(); use {names.join(", ")}; return; ]")
+  expect headings(report)
+    == names.map(name => "x.ir:3: hazard in f: `{name}` is held across a call to g")
 }
 
 test "hazards come by function, then by pointer, then by line" {
