@@ -4,6 +4,12 @@ import ./collection { caller_leads_to_collection, leads_to_collection }
 import ./program { Body, Program, Step }
 import ./search { Path }
 
+pub spec fn is_hazard_free(program: Program) -> Bool {
+  every function in 0..program.functions.size {
+    every pointer: Size, call: Size { not has_hazard(program, function, pointer, call) }
+  }
+}
+
 // Whether this step of this function is a hazard for this pointer.
 pub spec fn has_hazard(program: Program, function: Int, pointer: Size, call: Int) -> Bool {
   0 <= function < program.functions.size

@@ -5,7 +5,9 @@ import cli
 import io
 import printf
 import system
+import ./hazard_rules { is_hazard_free }
 import ./loader { Loader }
+import ./moved_pointers
 import ./program { Program }
 import ./report
 
@@ -42,6 +44,22 @@ fn add_export(edit loader: Loader, name: Str, contents: [u8]) {
 }
 
 fn main() -> u8 {
+  // It passes only a program that was loaded, and in which no run uses a pointer that has moved.
+  claim if result == 0 {
+    any load(_) returned program { is_hazard_free(program) and moved_pointers.is_safe(program) }
+  }
+
+  claim if result == 1 {
+    any load(_) returned program { not is_hazard_free(program) }
+  }
+
+  claim (result == 2) == (load never returned _)
+  claim (result <= 1) == (io.with_stdout returned _)
+
+  claim before load(files) {
+    any cli.read<Options>(_, _, _, _, _) returned options { files == options.files }
+  }
+
   options = cli.read<Options>("gchazards") catch e { return cli.report(e) }
   program = load(options.files) catch e {
     return match e {
@@ -55,5 +73,6 @@ fn main() -> u8 {
     return io.report(3, "gchazards: the report is incomplete: {e}")
   }
 
+  proof moved_pointers.hazard_free_is_safe(program)
   if hazard_count == 0 { 0 } else { 1 }
 }

@@ -42,6 +42,15 @@ test "an export with no hazard passes, from a file or standard input" with scena
   })
 }
 
+test "a warning doesn't change the exit code" with scenarios {
+  with_tool(() => {
+    write_file("wrong.ir", "nogc allocate")
+    warned = run_command("heap.ir wrong.ir")
+    expect warned.exit_code == 0 and warned.stdout.starts_with("heap.ir:4: warning: allocate is")
+    expect run_command("heap.ir wrong.ir strings.ir").exit_code == 1
+  })
+}
+
 test "input that can't be checked never passes" with scenarios {
   with_tool(() => {
     expect run_command("heap.ir gone.ir") == refusal("\"gone.ir\": no such file or folder")

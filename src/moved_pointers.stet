@@ -1,6 +1,9 @@
 // The harm that the checker is there to prevent, told as it happens in one run of a function.
-import ./hazard_rules { collects, holds_object, is_hazard, is_registered, leads_to_use, overwrites }
-import ./program { Body }
+import ./hazard_rules {
+  collecting, collects, has_hazard, holds_object, is_hazard, is_hazard_free, is_registered,
+  leads_to_use, overwrites,
+}
+import ./program { Body, Program }
 import ./search { Path }
 
 // What one pointer variable holds. `moved` has the call during which its object first moved.
@@ -27,6 +30,56 @@ pub spec fn after_run(body: Body, may_collect: [Bool], pointer: Size, run: [Int]
       }
     }
     else => before
+  }
+}
+
+// Whether no run of any function, however long, uses a pointer that has moved.
+pub spec fn is_safe(program: Program) -> Bool {
+  every function in program.functions {
+    if function.body is some(body) {
+      every pointer: Size, run: Path {
+        not ends_in_harm(body, collecting(program), pointer, run.nodes)
+      }
+    }
+  }
+}
+
+// Whether these steps are a run that ends by using the pointer after it has moved.
+pub spec fn ends_in_harm(body: Body, may_collect: [Bool], pointer: Size, run: [Int]) -> Bool {
+  pointer < body.pointers.size
+    and run.last() is some(use)
+    and body.is_run(run, use)
+    and body.steps[use].reads.has(pointer)
+    and after_run(body, may_collect, pointer, run[..run.size - 1]).value is :moved(_)
+}
+
+pub proof fn hazard_free_is_safe(program: Program) {
+  claim if is_hazard_free(program) { is_safe(program) }
+
+  prove every id, function in program.functions {
+    every pointer: Size, run: Path {
+      if function.body is some(body)
+          and ends_in_harm(body, collecting(program), pointer, run.nodes) {
+        not is_hazard_free(program)
+      }
+    }
+  } by {
+    harm_is_hazard(program, id, pointer, run)
+  }
+}
+
+proof fn harm_is_hazard(program: Program, id: Int, pointer: Size, run: Path) {
+  require 0 <= id < program.functions.size
+  require program.functions[id].body is some(body)
+    and ends_in_harm(body, collecting(program), pointer, run.nodes)
+  claim not is_hazard_free(program)
+
+  if program.functions[id].body is some(body) {
+    spec last = run.nodes.size - 1
+    no_use_of_a_moved_pointer_is_missed(body, collecting(program), pointer, run, run.nodes[last])
+    if after_run(body, collecting(program), pointer, run.nodes[..last]).value is :moved(call) {
+      prove has_hazard(program, id, pointer, call)
+    }
   }
 }
 

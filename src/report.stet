@@ -5,7 +5,7 @@ import ./hazards { Checker, Hazards }
 import ./program { Body, Function, Program }
 
 // Passes the report to `write` a piece at a time, and returns the number of hazards.
-pub fn write_report<E>(program: Program, write: fn(Str) fails E) -> Int {
+pub fn write_report<E>(program: Program, write: fn(Str) fails E) -> Size {
   // Every hazard is written, of every pointer in every function.
   claim if succeeds {
     every id in 0..program.functions.size {
@@ -21,14 +21,19 @@ pub fn write_report<E>(program: Program, write: fn(Str) fails E) -> Int {
   }
 
   claim if succeeds { result == write_hazard.calls.size and put never failed }
+  claim if succeeds { (result == 0) == rules.is_hazard_free(program) }
 
   collection = Collection.of(program)
   chains = Chains { program, collection, call_lines: first_call_lines(program) }
   defined = defined_in_order(program)
-  var hazard_count = 0
+  var hazard_count: Size = 0
   prove collection.may_collect == rules.collecting(program)
   for done, id in defined {
     invariant hazard_count == write_hazard.calls.size and put never failed
+    invariant (hazard_count == 0) == every i in 0..done {
+      every pointer: Size, call: Size { not rules.has_hazard(program, defined[i], pointer, call) }
+    }
+
     invariant every i in 0..done {
       every pointer: Size, call: Size {
         if rules.has_hazard(program, defined[i], pointer, call) {
@@ -53,7 +58,7 @@ pub fn write_report<E>(program: Program, write: fn(Str) fails E) -> Int {
 }
 
 // Returns the number of hazards.
-fn write_hazards_in<E>(chains: Chains, id: Size, write: fn(Str) fails E) -> Int {
+fn write_hazards_in<E>(chains: Chains, id: Size, write: fn(Str) fails E) -> Size {
   proved require chains.collection.may_collect == rules.collecting(chains.program)
   claim if succeeds {
     every pointer: Size, call: Size {
@@ -68,12 +73,20 @@ fn write_hazards_in<E>(chains: Chains, id: Size, write: fn(Str) fails E) -> Int 
   }
 
   claim if succeeds { result == write_hazard.calls.size and put never failed }
+  claim if succeeds {
+    (result == 0)
+      == every pointer: Size, call: Size { not rules.has_hazard(chains.program, id, pointer, call) }
+  }
 
   body = body_of(chains.program.functions[id])
   checker = Checker.new(body)
-  var hazard_count = 0
+  var hazard_count: Size = 0
   for pointer in 0..body.pointers.size {
     invariant hazard_count == write_hazard.calls.size and put never failed
+    invariant (hazard_count == 0) == every earlier: Size, call: Size {
+      not (earlier < pointer and rules.has_hazard(chains.program, id, earlier, call))
+    }
+
     invariant every earlier: Size, call: Size {
       if earlier < pointer and rules.has_hazard(chains.program, id, earlier, call) {
         is_written(chains.program, id, earlier, call)
@@ -88,6 +101,11 @@ fn write_hazards_in<E>(chains: Chains, id: Size, write: fn(Str) fails E) -> Int 
           is_written(chains.program, id, earlier, at)
         }
       }
+
+      invariant (hazard_count == 0)
+        == (done == 0 and every earlier: Size, at: Size {
+          not (earlier < pointer and rules.has_hazard(chains.program, id, earlier, at))
+        })
 
       invariant every i in 0..done { is_written(chains.program, id, pointer, found.calls[i]) }
 
