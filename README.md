@@ -66,7 +66,8 @@ defined nor declared is assumed to collect.
 
 A VALUE is made of variables, fields such as `a.b.c`, whole numbers and `null`. They may have `-`,
 `!` or `~` before them and C's binary operators between them, but no parentheses. A name has ASCII
-letters, digits, `_` and `$`, and doesn't begin with a digit.
+letters, digits, `_` and `$`, and doesn't begin with a digit. A number is decimal, or hexadecimal
+after `0x`, and has no suffix.
 
 ## What's proved, and what's tested
 

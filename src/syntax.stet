@@ -150,13 +150,24 @@ fn read_value(edit scanner: Scanner) -> List<Str> {
   loop {
     _ = scanner.eat_token("-") or scanner.eat_token("!") or scanner.eat_token("~")
     if scanner.skip_to_token() is some(byte) and byte.is_digit() {
-      scanner.skip_while(word_bytes)
+      skip_number(edit scanner)
     } else if not scanner.eat_keyword("null", word_bytes) {
       reads.push(read_name(edit scanner))
       skip_fields(edit scanner)
     }
 
     if not eat_operator(edit scanner) { return reads }
+  }
+}
+
+// It has to be the whole word, or `2p` would hide a use of p.
+fn skip_number(edit scanner: Scanner) {
+  start = scanner.offset()
+  is_hex = scanner.eat("0x") or scanner.eat("0X")
+  digits = scanner.eat_while(word_bytes)
+  radix = if is_hex { 16 } else { 10 }
+  if digits.is_empty() or digits.bytes.any(byte => byte.to_digit(radix) is none) {
+    fail scanner.error_at(start, "expected a whole number")
   }
 }
 

@@ -66,3 +66,8 @@ test "a bad line is refused with its column" {
   expect problem("function f(a) \{") == "12: expected `ptr` or `int`"
   expect problem("ptr null") == "5: expected a name"
 }
+
+test "a word that only begins like a number is refused" {
+  expect problem("a = {each("1p", "0x", "0xp", "1_0", "1x0")}") == "5: expected a whole number"
+  expect problem("a = {each("0", "007", "0xfF", "0X1", "18446744073709551616")}") == "accepted"
+}
