@@ -28,7 +28,7 @@ input if none is named.
 
 ## The export format
 
-There's one item on each line, and `#` begins a comment.
+There's one item on each line, and `#` begins a comment. Lines end with LF or CR LF.
 
     collector gc                    # Calling these is a collection.
     nogc length, copy_bytes         # These aren't exported, but never collect.

@@ -63,6 +63,14 @@ test "input that can't be checked never passes" with scenarios {
   })
 }
 
+test "a file whose lines end with CR alone isn't taken for one long comment" with scenarios {
+  with_tool(() => {
+    write_file("old.ir", strings.replace("\n", "\r"))
+    expect run_command("old.ir heap.ir")
+      == refusal("old.ir:1: a line has to end with LF or CR LF, at column 90")
+  })
+}
+
 test "only a comment may have bytes that aren't UTF-8" with scenarios {
   with_tool(() => {
     write_file("comment.ir", concat(["# caf", [0xe9]]))

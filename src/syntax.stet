@@ -39,6 +39,12 @@ const operators: List<Text> = [
 // Fails with a scan.ParseError.
 pub fn parse(text: Str) -> Line {
   var scanner = scan.new(text, scan.Comments { line: "#" })
+
+  // If a CR was meant to end the line, a comment would hide whatever follows it.
+  if text.find('\r') is some(at) and not text[at..].is_blank() {
+    fail scanner.error_at(at, "a line has to end with LF or CR LF")
+  }
+
   if scanner.skip_to_token() is none { return :blank }
   line: Line = if scanner.eat_token("}") { :end } else { read_line(edit scanner) }
   if scanner.skip_to_token() is not none { fail scanner.error("expected the end of the line") }
