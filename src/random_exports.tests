@@ -1,0 +1,174 @@
+// Makes random exports, each with what it means, so that a model needn't parse them.
+import random { Rng }
+
+// One statement. It names its variables, whether they're pointers or not.
+pub data Row {
+  text: Text,
+  line: Int = 0,
+  block: Int = 0,
+  reads: List<Text> = [],
+  callee: Text? = none,
+  writes: Text? = none,
+  is_null: Bool = false,
+  registers: Text? = none,
+  unregisters: Text? = none,
+  jumps_to: List<Int>? = none,
+}
+
+// Block n has the label `bn`, and begins at `rows[block_starts[n]]`.
+pub data Definition {
+  name: Text,
+  line: Int,
+  parameters: List<Text>,
+  pointers: List<Text>,
+  rows: List<Row>,
+  block_starts: List<Int>,
+}
+
+pub data Export { lines: List<Text>, definitions: List<Definition> }
+
+const functions: List<Text> = ["f0", "f1", "f2", "gc", "strlen", "mystery"]
+
+// Some of these are keywords, labels or functions too.
+const variables: List<Text> = [
+  "p", "q", "p1", "_r", "$s", "nullable", "ptr", "call", "to", "b0", "gc",
+]
+
+const operators: List<Text> = [
+  "*", "/", "%", "+", "-", "<<", ">>", "<", "<=", ">", ">=", "==", "!=", "&", "^", "|", "&&", "||",
+]
+
+fn pick(edit rng: Rng, choices: [Text]) -> Text { choices[rng.below(choices.size)] }
+
+// What a statement may name.
+data Scope { variables: List<Text> = [], pointers: List<Text> = [], block_count: Int }
+
+// Adds the value's variables to `reads`.
+fn random_value(edit rng: Rng, scope: Scope, edit reads: List<Text>) -> Text {
+  var text = ""
+  loop {
+    text.add(pick(edit rng, ["", "", "", "-", "!", "~"]))
+    if scope.variables.is_empty() or rng.below(3) == 0 {
+      text.add(pick(edit rng, ["0", "42", "0x1F", "null"]))
+    } else {
+      name = pick(edit rng, scope.variables)
+      text.add(name + pick(edit rng, ["", "", ".next", ".p.q"]))
+      reads.push(name)
+    }
+
+    if rng.below(5) < 3 { return text }
+    space = pick(edit rng, ["", " "])
+    text.add("{space}{pick(edit rng, operators)}{space}")
+  }
+}
+
+fn random_call(edit rng: Rng, scope: Scope) -> Row {
+  var reads = List<Text>(), callee = pick(edit rng, functions), arguments = List<Text>()
+  if not scope.variables.is_empty() and rng.below(12) == 0 {
+    reads.push(pick(edit rng, scope.variables))
+    callee = "*{reads[0]}"
+  }
+
+  for _ in 0..rng.below(5) { arguments.push(random_value(edit rng, scope, edit reads)) }
+  Row { text: "call {callee}({arguments.join(", ")})", reads, callee }
+}
+
+fn random_statement(edit rng: Rng, scope: Scope) -> Row {
+  if scope.variables.is_empty() { return random_call(edit rng, scope) }
+  name = pick(edit rng, scope.variables)
+  is_pointer = scope.pointers.has(name)
+  var reads = List<Text>()
+  match rng.below(12) {
+    0 => {
+      for _ in 0..=rng.below(4) { reads.push(pick(edit rng, scope.variables)) }
+      Row { text: "use {reads.join(", ")}", reads }
+    }
+    1 | 2 => {
+      value = random_value(edit rng, scope, edit reads)
+      Row { text: "{name} = {value}", reads, writes: name, is_null: value == "null" }
+    }
+    3 => Row { text: "{name} = null", writes: name, is_null: true }
+    4 => {
+      value = random_value(edit rng, scope, edit reads)
+      Row { text: "{name}.next = {value}", reads: reads + [name] }
+    }
+    5 | 6 | 7 if is_pointer => Row { text: "register {name}", reads: [name], registers: name }
+    8 if is_pointer => Row { text: "unregister {name}", unregisters: name }
+    9 => {
+      call = random_call(edit rng, scope)
+      Row { ..call, text: "{name} = {call.text}", writes: name }
+    }
+    else => random_call(edit rng, scope)
+  }
+}
+
+fn random_jump(edit rng: Rng, scope: Scope) -> Row {
+  var reads = List<Text>(), blocks = List<Int>()
+  value = random_value(edit rng, scope, edit reads)
+  for _ in 0..=rng.below(4) { blocks.push(rng.below(scope.block_count)) }
+  labels = blocks.map(block => "b{block}")
+  match rng.below(8) {
+    0 => Row { text: "return", jumps_to: [] }
+    1 => Row { text: "return {value}", reads, jumps_to: [] }
+    2 | 3 => Row { text: "goto {labels[0]}", jumps_to: [blocks[0]] }
+    else => Row { text: "branch {value} to {labels.join(", ")}", reads, jumps_to: blocks }
+  }
+}
+
+// Adds a line among blanks and comments, and returns its number.
+fn add_line(edit lines: List<Text>, edit rng: Rng, text: Str) -> Int {
+  if rng.below(10) == 0 { lines.push(pick(edit rng, ["", " ", "# call gc()"])) }
+  indent = pick(edit rng, ["", "  ", "\t"])
+  lines.push("{indent}{text}{pick(edit rng, ["", "", "", " ", " # use p (or q)"])}")
+  lines.size
+}
+
+// Adds up to `count` variables of one kind, and returns their names.
+fn Scope.declare(edit self, kind: Str, count: Int) -> List<Text> {
+  names = variables[@variables.size..].first_items(count)
+  @variables.extend(names)
+  if kind == "ptr" { @pointers.extend(names) }
+  names
+}
+
+fn add_definition(edit lines: List<Text>, edit rng: Rng, name: Str) -> Definition {
+  var scope = Scope { block_count: 1 + rng.below(6) }, header = List<Text>()
+  for _ in 0..rng.below(5) {
+    kind = pick(edit rng, ["ptr", "ptr", "int"])
+    header.push("{kind} {scope.declare(kind, 1)[0]}")
+  }
+
+  parameters = copy scope.variables
+  line = add_line(edit lines, edit rng, "function {name}({header.join(", ")}) \{")
+  var rows = List<Row>(), block_starts = List<Int>()
+  for block in 0..scope.block_count {
+    add_locals(edit lines, edit rng, edit scope, odds: if block == 0 { 1 } else { 10 })
+    _ = add_line(edit lines, edit rng, "b{block}:")
+    block_starts.push(rows.size)
+    for left in reverse 0..=rng.below(6) {
+      add_locals(edit lines, edit rng, edit scope, odds: 20)
+      row = if left > 0 { random_statement(edit rng, scope) } else { random_jump(edit rng, scope) }
+      rows.push(Row { ..row, line: add_line(edit lines, edit rng, row.text), block })
+    }
+  }
+
+  _ = add_line(edit lines, edit rng, "}")
+  Definition { name, line, parameters, pointers: scope.pointers, rows, block_starts }
+}
+
+// Declares some locals, one time in `odds`.
+fn add_locals(edit lines: List<Text>, edit rng: Rng, edit scope: Scope, odds: Int) {
+  if rng.below(odds) > 0 { return }
+  kind = pick(edit rng, ["ptr", "ptr", "int"])
+  names = scope.declare(kind, rng.below(5))
+  if not names.is_empty() {
+    _ = add_line(edit lines, edit rng, "{kind} {names.join(", ")}")
+  }
+}
+
+pub fn random_export(seed: u64) -> Export {
+  var rng = random.new(seed), lines: List<Text> = ["collector gc", "nogc strlen"]
+  var definitions = List<Definition>()
+  for name in functions[..3] { definitions.push(add_definition(edit lines, edit rng, name)) }
+  Export { lines, definitions }
+}
