@@ -1,5 +1,7 @@
 // These tests run the real main on a simulated machine.
 import server/scenarios { CommandResult, run_command, write_file }
+import ./model
+import ./random_exports { random_export }
 
 const strings: [u8] = embed "../examples/strings.ir"
 const heap: [u8] = embed "../examples/heap.ir"
@@ -39,6 +41,16 @@ test "an export with no hazard passes, from a file or standard input" with scena
   with_tool(() => {
     expect run_command("heap.ir") == passed
     expect run_command("", input: heap.utf8_lossy()) == passed
+  })
+}
+
+test "the command's report and exit code agree with the model" (seed: u64) with scenarios {
+  export = random_export(seed)
+  with_tool(() => {
+    for file in export.files { write_file(file.name, file.text()) }
+    run = run_command(export.files.map(file => file.name).join(" "))
+    hazard_count = model.expect_report(export, run.stdout)
+    expect run.exit_code == (if hazard_count > 0 { 1 } else { 0 }) and run.stderr == ""
   })
 }
 

@@ -1,7 +1,7 @@
 // Compares the report on random exports with a slow model that's written from SPEC.md and NOTES.md.
 // The proofs begin with a loaded program and end before the wording, and this covers both ends.
-import ./exports { load }
-import ./random_exports { Definition, Export, random_export }
+import ./loader { Loader }
+import ./random_exports { Definition, Export, Row, random_export }
 import ./report
 
 fn Definition.next(self, at: Int) -> List<Int> {
@@ -26,34 +26,65 @@ fn Definition.states(self, pointer: Str) -> List<(Int, Bool, Bool)> {
 
 fn Definition.rows_that_run(self) -> List<Int> { @states("").map(state => state.0).sorted() }
 
-fn Export.may_collect(self, name: Str, depth: Int = 3) -> Bool {
-  function = @definitions.first_where(each => each.name == name) else return name != "strlen"
-  depth > 0 and function.rows_that_run().any(at => {
-    function.rows[at].callee is some(callee) and @may_collect(callee, depth - 1)
-  })
-}
+fn Definition.callees(self) -> List<Text> { @rows_that_run().filter_map(at => @rows[at].callee) }
 
-// The rows that are the next use, on some path, of the value that the pointer has at this call.
-fn Definition.later_uses(self, pointer: Str, call: Int) -> List<Int> {
-  if @rows[call].writes == pointer { return [] }
-  var seen = @next(call), done = 0, uses = List<Int>()
-  while done < seen.size {
-    at = seen[done]
-    if @rows[at].reads.has(pointer) {
-      uses.push(at)
-    } else if @rows[at].writes != pointer {
-      for next in @next(at) { seen.push_unique(next) }
+// For each function whose calls can lead to one of the ends, the fewest calls that it takes.
+fn Export.distances_to(self, ends: [Text]) -> Map<Text, Int> {
+  var distances = Map.of(ends, name => (name, 0))
+  for distance in 0..@definitions.size {
+    for function in @definitions {
+      if not distances.has(function.name)
+          and function.callees().any(callee => distances.get(callee) == distance) {
+        distances[function.name] = distance + 1
+      }
     }
-
-    done += 1
   }
 
-  uses
+  distances
+}
+
+data Model { export: Export, to_collector: Map<Text, Int>, to_unknown: Map<Text, Int> }
+
+fn Model.of(export: Export) -> Model {
+  known =
+    export.definitions.map(function => function.name) + export.collectors + export.never_collect
+  called = export.definitions.flat_map(function => function.callees())
+  Model {
+    export,
+    to_collector: export.distances_to(export.collectors),
+    to_unknown: export.distances_to(called.filter(name => not known.has(name))),
+  }
+}
+
+fn Model.may_collect(self, name: Str) -> Bool { @to_collector.has(name) or @to_unknown.has(name) }
+
+// The rows that runs get to from `first`, nearest first, each with the number of rows before it.
+// They don't go on from a row that `is_last` accepts.
+fn Definition.distances_from(self, first: Int, is_last: fn(Row) -> Bool) -> Map<Int, Int> {
+  var distances = Map.of_pairs([(first, 0)]), waiting: List<Int> = [first]
+  while not waiting.is_empty() {
+    at = waiting.remove(0)
+    if is_last(@rows[at]) { continue }
+    for next in @next(at) {
+      if distances.has(next) { continue }
+      distances[next] = distances[at] + 1
+      waiting.push(next)
+    }
+  }
+
+  distances
+}
+
+// How many rows after the call is the nearest use of the value that the pointer has there.
+fn Definition.distance_to_use(self, pointer: Str, call: Int) -> Int? {
+  if @rows[call].writes == pointer { return none }
+  distances = @distances_from(call + 1, row => row.writes == pointer)
+  (try distances.entry_list().first_where(entry => @rows[entry.key].reads.has(pointer))).value + 1
 }
 
 data Hazard { pointer: Text, call: Int, callee: Text }
 
-fn Export.hazards_in(self, function: Definition) -> List<Hazard> {
+fn Model.hazards_in(self, function: Definition) -> List<Hazard> {
   var hazards = List<Hazard>()
   for pointer in function.pointers {
     states = function.states(pointer)
@@ -61,7 +92,7 @@ fn Export.hazards_in(self, function: Definition) -> List<Hazard> {
       callee = row.callee else continue
       if states.any(state => state.0 == call and not state.1)
           and states.any(state => state.0 == call and state.2)
-          and not function.later_uses(pointer, call).is_empty()
+          and function.distance_to_use(pointer, call) is not none
           and @may_collect(callee) {
         hazards.push(Hazard { pointer, call, callee })
       }
@@ -114,7 +145,8 @@ fn Definition.expect_use(self, hazard: Hazard, line: Str) {
   (use_line, labels) = around(after(line, "  used later at line "), ": ")
   use = @row_at(use_line)
   path = @rows_along(labels, hazard.call, use)
-  expect path.size > 1 and @later_uses(hazard.pointer, hazard.call).has(use)
+  expect @rows[use].reads.has(hazard.pointer)
+    and @distance_to_use(hazard.pointer, hazard.call) == path.size - 1
   expect path[..path.size - 1].all(at => @rows[at].writes != hazard.pointer)
 }
 
@@ -125,63 +157,107 @@ fn Definition.expect_unprotected(self, hazard: Hazard, line: Str) {
   expect @rows_that_run().has(first)
   path = @rows_along(labels, first, hazard.call)
   expect path.all(at => @rows[at].registers != hazard.pointer)
+  distances = @distances_from(first, row => row.registers == hazard.pointer)
+  expect distances[hazard.call] == path.size - 1
 }
 
-// The lines go on from a call in this function.
-fn Export.expect_chain(self, caller: Definition, call: Int, lines: [Str]) {
-  callee = caller.rows[call].callee else panic("this line has no call")
-  words = "    x.ir:{caller.rows[call].line}: {caller.name} calls {callee}"
-  expect caller.rows_that_run().has(call) and @may_collect(callee)
-  if @definitions.first_where(each => each.name == callee) is some(function) {
-    expect lines[0] == words
-    @expect_chain(
-      function,
-      function.row_at(around(after(lines[1], "    x.ir:"), ": ").0),
-      lines[1..],
-    )
-  } else {
-    ending = if callee == "gc" {
+fn describe_call(caller: Definition, call: Row) -> Text {
+  "    {caller.file}:{call.line}: {caller.name} calls {call.callee else panic("there's no call")}"
+}
+
+// The lines should be a shortest chain from this function, by the first call of each callee.
+fn Model.expect_chain(self, first: Str, lines: [Str]) {
+  distances = if @to_collector.has(first) { @to_collector } else { @to_unknown }
+  expect lines.size == distances[first]
+  var name = copy first
+  for line in lines {
+    caller = @export.definitions.first_where(function => function.name == name)
+      else panic("only a defined function makes calls")
+    callee = around(line, " calls ").1
+    call = caller.rows_that_run().first_where(at => caller.rows[at].callee == callee)
+      else panic("no such call can run")
+    expect line == describe_call(caller, caller.rows[call])
+    name = callee
+  }
+
+  expect distances[name] == 0
+}
+
+// The calls that end a paragraph, without the words after the last.
+fn Model.calls_in(self, first: Str, lines: [Str]) -> List<Str> {
+  from lines
+
+  expect lines[0] == "  calls that lead to a collection:"
+  (last, ending) = around(lines[lines.size - 1], ", ")
+  expect ending
+    == if @to_collector.has(first) {
       "the collector"
     } else {
       "which is unknown and assumed to collect"
     }
 
-    expect lines.join("\n") == "{words}, {ending}"
-  }
+  lines[1..lines.size - 1] + [last]
 }
 
-// Returns the number of hazards.
-fn compare_with_model(seed: u64) -> Int {
-  export = random_export(seed)
-  var text = ""
-  count = report.write_report(load(export.lines.join("\n")), piece => text.add(piece))
+fn Model.expect_warning(self, function: Definition, lines: [Str]) {
+  expect lines[0]
+    == "{function.file}:{function.line}: warning: {function.name} is declared `nogc`, "
+      + "but its body may collect"
+  @expect_chain(function.name, @calls_in(function.name, lines[1..]))
+}
 
-  paragraphs = text.split_text("\n\n").list()
-  var done = 0
-  for function in export.definitions {
-    for hazard in export.hazards_in(function) {
-      lines = paragraphs[done].lines()
-      expect lines[0]
-        == "x.ir:{function.rows[hazard.call].line}: hazard in {function.name}: "
-          + "`{hazard.pointer}` is held across a call to {hazard.callee}"
-      function.expect_unprotected(hazard, lines[1])
-      function.expect_use(hazard, lines[2])
-      export.expect_chain(function, hazard.call, lines[4..])
-      done += 1
+fn Model.expect_hazard(self, function: Definition, hazard: Hazard, lines: [Str]) {
+  call = function.rows[hazard.call]
+  expect lines[0]
+    == "{function.file}:{call.line}: hazard in {function.name}: "
+      + "`{hazard.pointer}` is held across a call to {hazard.callee}"
+  function.expect_unprotected(hazard, lines[1])
+  function.expect_use(hazard, lines[2])
+  calls = @calls_in(hazard.callee, lines[3..])
+  expect calls[0] == describe_call(function, call)
+  @expect_chain(hazard.callee, calls[1..])
+}
+
+// Checks every line of the export's report, and returns the number of hazards.
+pub fn expect_report(export: Export, text: Str) -> Int {
+  model = Model.of(export)
+  var paragraphs = text.split_text("\n\n").list(), count = 0
+  for function in export.definitions.sorted_by(each => (each.file[..], each.line)) {
+    if export.never_collect.has(function.name) and model.may_collect(function.name) {
+      model.expect_warning(function, paragraphs.remove(0).lines())
+    }
+
+    for hazard in model.hazards_in(function) {
+      model.expect_hazard(function, hazard, paragraphs.remove(0).lines())
+      count += 1
     }
   }
 
-  expect count == done and paragraphs.size == done + 1
-  collecting = export.definitions.count(function => export.may_collect(function.name))
-  expect text.ends_with(" in 3 functions, of which {collecting} may collect\n")
+  hazards = count.with_noun("hazard", "hazards")
+  functions = export.definitions.size.with_noun("function", "functions")
+  collecting = export.definitions.count(function => model.may_collect(function.name))
+  expect paragraphs.join("\n\n") == "{hazards} in {functions}, of which {collecting} may collect\n"
   count
 }
 
-test "the report has just the model's hazards, and its paths are real" (seed: u64) {
-  _ = compare_with_model(seed)
+fn checked_report(seed: u64) -> Text {
+  export = random_export(seed)
+  var loader = Loader.new(), text = ""
+  for file in export.files { loader.add_file(file.name, file.text()) }
+  count = report.write_report(loader.finish(), piece => text.add(piece))
+  expect count == expect_report(export, text)
+  text
 }
 
-test "random exports come both with and without hazards" {
-  counts = List.filled_by(200, seed => compare_with_model(u64(seed)))
-  expect counts.count(count => count == 0) >= 10 and counts.count(count => count > 3) >= 10
+test "the report has just the model's hazards, and its paths are real and shortest" (seed: u64) {
+  _ = checked_report(seed)
+}
+
+test "random exports lead to every kind of report" {
+  reports = List.filled_by(300, seed => checked_report(u64(seed)))
+  expect reports.count(text => not text.contains("hazard in")) >= 10
+  expect reports.count(text => text.count(": hazard in ") > 3) >= 10
+  expect reports.count(text => text.count("\na.ir:") > 0 and text.count("\nb.ir:") > 0) >= 10
+  phrases: List<Text> = ["warning:", "since line", "call to *", "the collector", "is unknown"]
+  expect phrases.filter(phrase => reports.count(text => text.contains(phrase)) < 10) == []
 }

@@ -18,6 +18,7 @@ pub data Row {
 // Block n has the label `bn`, and begins at `rows[block_starts[n]]`.
 pub data Definition {
   name: Text,
+  file: Text,
   line: Int,
   parameters: List<Text>,
   pointers: List<Text>,
@@ -25,9 +26,20 @@ pub data Definition {
   block_starts: List<Int>,
 }
 
-pub data Export { lines: List<Text>, definitions: List<Definition> }
+pub data File { name: Text, lines: List<Text> = [], line_ending: Text }
 
-const functions: List<Text> = ["f0", "f1", "f2", "gc", "strlen", "mystery"]
+pub fn File.text(self) -> Text { @lines.join(@line_ending) }
+
+// The files are in the order that they're read in.
+pub data Export {
+  files: List<File>,
+  definitions: List<Definition> = [],
+  collectors: List<Text> = [],
+  never_collect: List<Text> = [],
+}
+
+// Any of these may be defined, declared, both or neither.
+const functions: List<Text> = ["f", "F", "f1", "g", "gc", "strlen", "p", "use"]
 
 // Some of these are keywords, labels or functions too.
 const variables: List<Text> = [
@@ -131,7 +143,8 @@ fn Scope.declare(edit self, kind: Str, count: Int) -> List<Text> {
   names
 }
 
-fn add_definition(edit lines: List<Text>, edit rng: Rng, name: Str) -> Definition {
+fn add_definition(edit file: File, edit rng: Rng, name: Str) -> Definition {
+  edit lines = file.lines
   var scope = Scope { block_count: 1 + rng.below(6) }, header = List<Text>()
   for _ in 0..rng.below(5) {
     kind = pick(edit rng, ["ptr", "ptr", "int"])
@@ -153,7 +166,15 @@ fn add_definition(edit lines: List<Text>, edit rng: Rng, name: Str) -> Definitio
   }
 
   _ = add_line(edit lines, edit rng, "}")
-  Definition { name, line, parameters, pointers: scope.pointers, rows, block_starts }
+  Definition {
+    name,
+    file: file.name,
+    line,
+    parameters,
+    pointers: scope.pointers,
+    rows,
+    block_starts,
+  }
 }
 
 // Declares some locals, one time in `odds`.
@@ -166,9 +187,38 @@ fn add_locals(edit lines: List<Text>, edit rng: Rng, edit scope: Scope, odds: In
   }
 }
 
+// One time in three, declares some of the names, which may have been declared before.
+fn add_declaration(edit file: File, edit rng: Rng, keyword: Str, names: [Text]) -> List<Text> {
+  var chosen = List<Text>()
+  if names.is_empty() or rng.below(3) > 0 { return chosen }
+  for _ in 0..=rng.below(3) { chosen.push(pick(edit rng, names)) }
+  _ = add_line(edit file.lines, edit rng, "{keyword} {chosen.join(", ")}")
+  chosen
+}
+
 pub fn random_export(seed: u64) -> Export {
-  var rng = random.new(seed), lines: List<Text> = ["collector gc", "nogc strlen"]
-  var definitions = List<Definition>()
-  for name in functions[..3] { definitions.push(add_definition(edit lines, edit rng, name)) }
-  Export { lines, definitions }
+  var rng = random.new(seed)
+  var file_names: List<Text> = ["a.ir", "b.ir", "B.ir", "a1.ir"], names = copy functions
+  rng.shuffle(edit file_names)
+  rng.shuffle(edit names)
+  var export = Export { files: [] }
+  for name in file_names[..1 + rng.below(3)] {
+    export.files.push(File { name, line_ending: pick(edit rng, ["\n", "\n", "\r\n"]) })
+  }
+
+  // No function is declared in both ways.
+  (collectors, others) = (names[..2], names[2..])
+  for at, name in functions {
+    edit file = export.files[rng.below(export.files.size)]
+    if rng.below(3) > 0 or (at == functions.size - 1 and export.definitions.is_empty()) {
+      export.definitions.push(add_definition(edit file, edit rng, name))
+    }
+
+    export.collectors.append(
+      add_declaration(edit file, edit rng, "collector", collectors[..rng.below(3)])
+    )
+    export.never_collect.append(add_declaration(edit file, edit rng, "nogc", others))
+  }
+
+  export
 }
