@@ -137,7 +137,7 @@ fn statement_of(tokens: [Str]) -> Statement? {
 }
 
 // Returns none for a line that breaks the format.
-fn meaning_of(line: Str) -> Line? {
+pub fn meaning_of(line: Str) -> Line? {
   if line.trim_end().has('\r') { return none }
   tokens = tokens_of(line)
   if tokens.is_empty() { return :blank }
