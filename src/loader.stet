@@ -12,6 +12,13 @@ pub fn Loader.new() -> Loader { Loader {} }
 
 // Functions and declarations may come in any order, and in any of the files.
 pub fn Loader.add_file(edit self, file: Str, text: Str) {
+  // No line is skipped, and no mistake in one is passed over.
+  claim if succeeds {
+    every index, source in text.trim_prefix("\u{feff}").lines() {
+      any syntax.parse(given) returned meaning { given == source and is_added(meaning, index + 1) }
+    }
+  }
+
   var open: Draft? = none
   for index, source in text.trim_prefix("\u{feff}").lines() {
     line = index + 1
@@ -30,6 +37,11 @@ pub fn Loader.add_file(edit self, file: Str, text: Str) {
   if open is some(draft) {
     fail Problem { line: draft.steps[0].line, message: "this function has no closing `}`" }
   }
+}
+
+spec fn is_added(meaning: Line, number: Int) -> Bool {
+  Loader.add_inside(parsed: meaning, line: number) returned _
+    or Loader.add_outside(parsed: meaning, line: number) returned _
 }
 
 pub fn Loader.finish(take self) -> Program {

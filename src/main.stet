@@ -21,6 +21,23 @@ Options is cli.Cli { files as "FILE" }
 data BadInput { message: Text }
 
 fn load(files: [cli.File]) -> Program {
+  claim if succeeds {
+    any function in result.functions { function.body is not none }
+  }
+
+  // No file is skipped, and no mistake in one is passed over.
+  claim if succeeds {
+    every file in files {
+      any io.read(path) returned bytes {
+        path == file.path() and add_export(contents: bytes) returned _
+      }
+    }
+  }
+
+  claim if succeeds and files.is_empty() {
+    any io.read_stdin returned bytes { add_export(contents: bytes) returned _ }
+  }
+
   var loader = Loader.new()
   if files.is_empty() { add_export(edit loader, "<stdin>", io.read_stdin()) }
   for file in files {
@@ -38,6 +55,8 @@ fn load(files: [cli.File]) -> Program {
 
 // Bytes that aren't UTF-8 do no harm in a comment, and are a syntax error anywhere else.
 fn add_export(edit loader: Loader, name: Str, contents: [u8]) {
+  claim if succeeds { Loader.add_file(text: contents.utf8_lossy()) returned _ }
+
   loader.add_file(name, contents.utf8_lossy()) catch problem {
     fail BadInput { message: "{name}:{problem.line}: {problem.message}" }
   }
