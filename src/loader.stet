@@ -1,12 +1,18 @@
 // Puts the lines of one or more exports together as a Program, and refuses any that don't add up.
+import ./hazard_rules { overwrites }
 import ./program { Action, Body, Declaration, Function, Program, Step }
 import ./search { Graph }
 import ./syntax { Line, Statement, Variable }
+
+part proofs/loader
 
 // What's wrong with the file that's being loaded.
 pub data Problem { line: Int, message: Text }
 
 pub type Loader { functions: List<Function> = [], function_ids: Map<Text, Size> = Map() }
+  // Each name stands for one function.
+  claim every id, function in @functions { @function_ids.get(function.name) == id }
+  claim every name, id in @function_ids { id < @functions.size and @functions[id].name == name }
 
 pub fn Loader.new() -> Loader { Loader {} }
 
@@ -39,11 +45,6 @@ pub fn Loader.add_file(edit self, file: Str, text: Str) {
   }
 }
 
-spec fn is_added(meaning: Line, number: Int) -> Bool {
-  Loader.add_inside(parsed: meaning, line: number) returned _
-    or Loader.add_outside(parsed: meaning, line: number) returned _
-}
-
 pub fn Loader.finish(take self) -> Program {
   // allow(slow-guard): The callees are checked once, for the whole program.
   Program { functions: take @functions }
@@ -51,6 +52,22 @@ pub fn Loader.finish(take self) -> Program {
 
 // Returns the function that this line begins, if it begins one.
 fn Loader.add_outside(edit self, parsed: Line, file: Str, line: Int) -> Draft? {
+  claim if succeeds {
+    match parsed {
+      :blank => result is none
+      :collectors(names) => result is none and @declares(names, :collector)
+      :never_collect(names) => result is none and @declares(names, :nogc)
+      :function(name, parameters) => {
+        result is some(draft)
+          and draft.function < @functions.size
+          and @functions[draft.function].name == name
+          and @functions[draft.function].body is none
+          and draft.begins_with(parameters)
+      }
+      :variables(_) | :label(_) | :statement(_) | :end => false
+    }
+  }
+
   match parsed {
     :blank => {}
     :collectors(names) => for name in names { @declare(name, :collector, line) }
@@ -75,6 +92,21 @@ fn Loader.add_outside(edit self, parsed: Line, file: Str, line: Int) -> Draft? {
 }
 
 fn Loader.add_inside(edit self, edit draft: Draft, parsed: Line, line: Int) {
+  claim if succeeds { draft.keeps(old draft) }
+  claim if succeeds {
+    match parsed {
+      :blank => true
+      :variables(variables) => draft.declares(variables)
+      :label(label) => draft.block_starts.get(label) == draft.steps.size
+      :statement(statement) => {
+        draft.steps.size == (old draft).steps.size + 1
+          and draft.ends_with(statement, line, @functions)
+      }
+      :end => @functions[draft.function].body is some(body) and draft.is_finished_as(body)
+      :collectors(_) | :never_collect(_) | :function(_, _) => false
+    }
+  }
+
   match parsed {
     :blank => {}
     :variables(variables) => for variable in variables { draft.add_variable(variable, line) }
@@ -120,13 +152,27 @@ type Draft {
   jumps: Map<Size, List<Text>> = Map(),   // The labels that each jump names, by its step.
   is_in_block: Bool = false,
 }
+  claim every at, _ in @jumps { at < @steps.size }
+
+  // Each name stands for one pointer.
+  claim every pointer, name in @pointers { @variables.get(name) == :pointer(pointer) }
+  claim every name, slot in @variables {
+    if slot is :pointer(pointer) { pointer < @pointers.size and @pointers[pointer] == name }
+  }
 
 // The first steps stand for the caller, who assigns the parameters. They count as part of the first
 // block, but a jump to that block doesn't repeat them.
 fn Draft.new(function: Size, file: Str, line: Int, parameters: [Variable]) -> Draft {
+  claim if succeeds {
+    result.function == function and result.begins_with(parameters)
+  }
+
   var draft = Draft { function, file, steps: [Step { line, block: 0 }] }
   for parameter in parameters { draft.add_variable(parameter, line) }
   for pointer in 0..draft.pointers.size {
+    invariant draft.steps.size == pointer + 1
+    invariant every earlier in 0..pointer { draft.steps[earlier + 1].action == :assign(earlier) }
+
     draft.steps.push(Step { line, block: 0, action: :assign(pointer) })
   }
 
@@ -164,6 +210,11 @@ fn Draft.check_block_has_ended(self, line: Int) {
 }
 
 fn Draft.add_statement(edit self, statement: Statement, callee: Size?, line: Int) {
+  proved require (callee is none) == (statement.callee is none)
+  claim if succeeds {
+    @steps.last() is some(step) and stands_for(step, statement, @pointers)
+  }
+
   if not @is_in_block {
     fail Problem { line, message: "expected a label to begin a block" }
   }
@@ -207,6 +258,8 @@ fn Draft.root_named(self, name: Str, line: Int) -> Size {
 }
 
 fn Draft.finish(self, line: Int) -> Body {
+  claim if succeeds { @is_finished_as(result) }
+
   @check_block_has_ended(line)
   if @block_starts.is_empty() {
     fail Problem { line, message: "a function needs at least one block" }
@@ -214,6 +267,11 @@ fn Draft.finish(self, line: Int) -> Body {
 
   var successors = List<List<Size>>()
   for at, step in @steps {
+    invariant successors.size == at
+    invariant every from in 0..at {
+      every to: Size { successors[from].has(to) == @leads(from, to) }
+    }
+
     if @jumps.get(at) is some(labels) {
       successors.push(labels.map(label => @start_of(label, step.line)))
     } else {

@@ -20,6 +20,7 @@ pub type Line =
 
 // A statement reads its variables, then makes its call, and then takes its action.
 pub data Statement { reads: List<Str> = [], callee: Text? = none, action: Action = :nothing }
+  where callee is none or action is :nothing | :assign(_)
 
 pub type Action =
   | nothing

@@ -1,0 +1,77 @@
+// What each kind of line has to do to the program that's being loaded. Only claims use these.
+part of loader
+
+spec fn is_added(meaning: Line, number: Int) -> Bool {
+  Loader.add_inside(parsed: meaning, line: number) returned _
+    or Loader.add_outside(parsed: meaning, line: number) returned _
+}
+
+spec fn Loader.declares(self, names: [Str], declaration: Declaration) -> Bool {
+  every name in names {
+    @function_ids.get(name) is some(id) and @functions[id].declared == declaration
+  }
+}
+
+spec fn Draft.declares(self, variables: [Variable]) -> Bool {
+  every variable in variables { @pointers.has(variable.name) == (variable.kind is :ptr) }
+}
+
+// Whether the steps so far just assign each parameter that's a pointer.
+spec fn Draft.begins_with(self, parameters: [Variable]) -> Bool {
+  @declares(parameters)
+    and @steps.size == @pointers.size + 1
+    and every pointer in 0..@pointers.size { @steps[pointer + 1].action == :assign(pointer) }
+}
+
+// Whether all that an earlier draft had is still here.
+spec fn Draft.keeps(self, earlier: Draft) -> Bool {
+  @function == earlier.function
+    and earlier.steps.is_prefix_of(@steps)
+    and earlier.pointers.is_prefix_of(@pointers)
+    and every label, start in earlier.block_starts { @block_starts.get(label) == start }
+    and every at in 0..earlier.steps.size { @jumps.get(at) == earlier.jumps.get(at) }
+}
+
+// Whether the last step is this statement, with its call and the labels that it names.
+spec fn Draft.ends_with(self, statement: Statement, line: Int, functions: [Function]) -> Bool {
+  step = @steps.last() else return false
+  calls_it = if step.action is :call(id, _) {
+    id < functions.size and statement.callee == functions[id].name
+  } else {
+    statement.callee is none
+  }
+
+  jumps_there = if statement.action is :jump(labels) {
+    @jumps.get(@steps.size - 1) is some(kept)
+      and kept.size == labels.size
+      and every i, label in labels { kept[i] == label }
+  } else {
+    not @jumps.has(@steps.size - 1)
+  }
+
+  step.line == line and calls_it and jumps_there and stands_for(step, statement, @pointers)
+}
+
+// Whether the step does to each pointer just what the statement does to the variable of that name.
+spec fn stands_for(step: Step, statement: Statement, pointers: [Text]) -> Bool {
+  (step.action is :jump) == (statement.action is :jump(_)) and every pointer, name in pointers {
+    step.reads.has(pointer) == statement.reads.has(name)
+      and overwrites(step, pointer)
+        == (statement.action == :assign(name) or statement.action == :assign_null(name))
+      and (step.action == :assign_null(pointer)) == (statement.action == :assign_null(name))
+      and (step.action == :register(pointer)) == (statement.action == :register(name))
+      and (step.action == :unregister(pointer)) == (statement.action == :unregister(name))
+  }
+}
+
+spec fn Draft.is_finished_as(self, body: Body) -> Bool {
+  body.steps == @steps and body.pointers == @pointers and every from in 0..@steps.size {
+    every to: Size { body.flow.has_edge(from, to) == @leads(from, to) }
+  }
+}
+
+// A jump leads to each block that it names, and any other step to the next.
+spec fn Draft.leads(self, from: Int, to: Int) -> Bool {
+  labels = @jumps.get(from) else return to == from + 1
+  any label in labels { @block_starts.get(label) is some(start) and start == to }
+}
