@@ -36,6 +36,16 @@ test "a hazard is followed across files, in either order" with scenarios {
   })
 }
 
+test "hazards come by file name before line" with scenarios {
+  rest = "(ptr p) \{\ntop:\ncall gc()\nreturn p\n}"
+  with_tool(() => {
+    write_file("a.ir", "\n\nfunction g{rest}")
+    write_file("b.ir", "function f{rest}")
+    report = run_command("b.ir a.ir").stdout
+    expect report.starts_with("a.ir:5: hazard in g") and report.contains("\nb.ir:3: hazard in f")
+  })
+}
+
 test "an export with no hazard passes, from a file or standard input" with scenarios {
   passed = CommandResult { stdout: "0 hazards in 1 function, of which 1 may collect\n" }
   with_tool(() => {

@@ -152,6 +152,12 @@ fn summary(hazard_count: Int, function_count: Int, collecting_count: Int) -> Tex
 fn defined_in_order(program: Program) -> List<Size> {
   claim every id in result { id < program.functions.size }
   claim every id, function in program.functions { result.has(id) == (function.body is not none) }
+  claim every i in 1..result.size {
+    program.functions[result[i - 1]].body is some(first)
+      and program.functions[result[i]].body is some(second)
+      and (first.file < second.file
+        or (first.file == second.file and first.steps[0].line <= second.steps[0].line))
+  }
 
   var ids = List<Size>()
   for id, function in program.functions {
@@ -207,11 +213,25 @@ type Chains { program: read Program, collection: read Collection, call_lines: Ma
 
 // For each caller and callee, the line of the first such call that can run.
 fn first_call_lines(program: Program) -> Map<(Int, Int), Int> {
+  claim every (caller, callee), line in result {
+    0 <= caller < program.functions.size and is_first_call(program.functions[caller], callee, line)
+  }
+
   var lines = Map<(Int, Int), Int>()
   for caller, function in program.functions {
     body = function.body else continue
     runs = body.search_from_entry()
     for at, step in body.steps {
+      invariant every (from, callee), line in lines {
+        0 <= from <= caller and is_first_call(program.functions[from], callee, line)
+      }
+
+      invariant every earlier in 0..at {
+        if body.can_run(earlier) and body.steps[earlier].action is :call(callee, _) {
+          lines.has((caller, callee))
+        }
+      }
+
       if runs.has(at) and step.action is :call(callee, _) and not lines.has((caller, callee)) {
         lines[(caller, callee)] = step.line
       }
@@ -219,6 +239,21 @@ fn first_call_lines(program: Program) -> Map<(Int, Int), Int> {
   }
 
   lines
+}
+
+spec fn is_first_call(caller: Function, callee: Int, line: Int) -> Bool {
+  caller.body is some(body) and any at, step in body.steps {
+    step.line == line
+      and can_call(body, at, callee)
+      and every earlier in 0..at { not can_call(body, earlier, callee) }
+  }
+}
+
+spec fn can_call(body: Body, at: Int, callee: Int) -> Bool {
+  body.steps.get(at) is some(step)
+    and step.action is :call(called, _)
+    and called == callee
+    and body.can_run(at)
 }
 
 // Lists a call of a function that may collect, and the calls that lead on from there.

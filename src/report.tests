@@ -91,3 +91,8 @@ test "hazards come by function, then by pointer, then by line" {
       "x.ir:12: hazard in g: `b`",
     ]
 }
+
+test "a chain shows the first call of each callee" {
+  report = report_of("nogc f; function f() [; top:; call g(); call g(); return; ]")
+  expect report.contains("x.ir:4: f calls g") and not report.contains("x.ir:5")
+}
