@@ -103,6 +103,21 @@ test "only a comment may have bytes that aren't UTF-8" with scenarios {
   })
 }
 
+test "standard input is left alone when files are named" with scenarios {
+  with_tool(() => {
+    names = each("heap.ir", "heap.ir strings.ir")
+    expect run_command(names, input: "not an export") == run_command(names)
+  })
+}
+
+test "a file's name can't put control characters in the report" with scenarios {
+  with_tool(() => {
+    write_file("a\u{1b}.ir", strings)
+    run = run_command("a\u{1b}.ir heap.ir")
+    expect run.exit_code == 1 and not run.stdout.contains("\u{1b}")
+  })
+}
+
 test "the command line has help" with scenarios {
   with_tool(() => {
     expect run_command("--help").stdout.contains("usage: gchazards")
