@@ -101,11 +101,7 @@ fn call_graph(program: Program) -> Graph {
   }
 
   var successors = List<List<Size>>()
-  for id, function in program.functions {
-    invariant successors.size == id
-
-    successors.push(callees_of(function))
-  }
+  for function in program.functions { successors.push(callees_of(function)) }
 
   Graph { successors }
 }

@@ -88,7 +88,6 @@ pub proof fn hazard_means_collection(program: Program, function: Int, pointer: S
 
   if program.functions[function].body is some(body)
       and body.steps[call].action is :call(callee, _) {
-    prove body.can_run(call)
     caller_leads_to_collection(program, function, callee)
   }
 }

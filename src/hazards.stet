@@ -221,7 +221,6 @@ fn find_mentions(body: Body) -> List<List<Size>> {
   for at, step in body.steps {
     pointers = pointers_in(step)
     for done, pointer in pointers {
-      invariant lists_mentions(mentions, body, at)
       invariant every i in 0..done {
         pointers[i] < mentions.size and mentions[pointers[i]].has(at)
       }

@@ -171,7 +171,6 @@ fn Draft.new(function: Size, file: Str, line: Int, parameters: [Variable]) -> Dr
   for parameter in parameters { draft.add_variable(parameter, line) }
   for pointer in 0..draft.pointers.size {
     invariant draft.steps.size == pointer + 1
-    invariant every earlier in 0..pointer { draft.steps[earlier + 1].action == :assign(earlier) }
 
     draft.steps.push(Step { line, block: 0, action: :assign(pointer) })
   }

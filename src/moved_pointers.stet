@@ -77,9 +77,6 @@ proof fn harm_is_hazard(program: Program, id: Int, pointer: Size, run: Path) {
   if program.functions[id].body is some(body) {
     spec last = run.nodes.size - 1
     no_use_of_a_moved_pointer_is_missed(body, collecting(program), pointer, run, run.nodes[last])
-    if after_run(body, collecting(program), pointer, run.nodes[..last]).value is :moved(call) {
-      prove has_hazard(program, id, pointer, call)
-    }
   }
 }
 

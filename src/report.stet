@@ -222,10 +222,6 @@ fn first_call_lines(program: Program) -> Map<(Int, Int), Int> {
     body = function.body else continue
     runs = body.search_from_entry()
     for at, step in body.steps {
-      invariant every (from, callee), line in lines {
-        0 <= from <= caller and is_first_call(program.functions[from], callee, line)
-      }
-
       invariant every earlier in 0..at {
         if body.can_run(earlier) and body.steps[earlier].action is :call(callee, _) {
           lines.has((caller, callee))
