@@ -46,12 +46,15 @@ pub fn Loader.add_file(edit self, file: Str, text: Str) {
 }
 
 pub fn Loader.finish(take self) -> Program {
+  claim result.functions == old @functions
+
   // allow(slow-guard): The callees are checked once, for the whole program.
   Program { functions: take @functions }
 }
 
 // Returns the function that this line begins, if it begins one.
 fn Loader.add_outside(edit self, parsed: Line, file: Str, line: Int) -> Draft? {
+  claim if succeeds { @keeps_others(old self, parsed, none) }
   claim if succeeds {
     match parsed {
       :blank => result is none
@@ -92,7 +95,10 @@ fn Loader.add_outside(edit self, parsed: Line, file: Str, line: Int) -> Draft? {
 }
 
 fn Loader.add_inside(edit self, edit draft: Draft, parsed: Line, line: Int) {
-  claim if succeeds { draft.keeps(old draft) }
+  claim if succeeds {
+    draft.keeps(old draft) and @keeps_others(old self, parsed, draft.function)
+  }
+
   claim if succeeds {
     match parsed {
       :blank => true

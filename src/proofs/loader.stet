@@ -12,6 +12,18 @@ spec fn Loader.declares(self, names: [Str], declaration: Declaration) -> Bool {
   }
 }
 
+// Whether this line has changed no declaration or body but those that it gives. `open` is the
+// function that the line is in.
+spec fn Loader.keeps_others(self, earlier: Loader, parsed: Line, open: Size?) -> Bool {
+  earlier.functions.size <= @functions.size and every id, function in @functions {
+    before = earlier.functions.get(id) else Function { name: function.name }
+    function.name == before.name
+      and (function.declared == before.declared
+        or (parsed is :collectors(names) | :never_collect(names) and names.has(function.name)))
+      and (function.body == before.body or (parsed is :end and open == id))
+  }
+}
+
 spec fn Draft.declares(self, variables: [Variable]) -> Bool {
   every variable in variables { @pointers.has(variable.name) == (variable.kind is :ptr) }
 }
