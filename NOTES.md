@@ -26,10 +26,15 @@
 - There's one hazard for each pointer and call. It shows a nearest use, though there may be others.
 - Hazards come by file name and function, then by pointer as declared, then by line.
 - The chain of calls is the shortest to a collector. Only if there's none is it to an unknown function.
+  Below the hazard's own call, it shows each function's first call of the next that can run.
 - Code that can't be reached from a function's first block is ignored, calls included.
 - A parameter begins unregistered and holding an object, whatever its caller has registered. A local
   begins with no object. Any assignment but a plain `x = null` may give it one.
 - Passing a pointer to a call isn't a use after that call. The callee has to protect its own copy.
 - Every call is assumed to return.
 - A function may be defined only once, and can't be declared both `collector` and `nogc`.
-- Only the first mistake in the input is reported.
+- Only the first mistake that's found in the input is reported. A jump to a missing block is found
+  at its function's `}`.
+- A file may begin with a byte-order mark, and only a comment may have bytes that aren't UTF-8.
+- Control characters in a file's name are replaced when it's shown.
+- Standard input isn't read if a file is named.

@@ -80,12 +80,35 @@ These are proved, for any program once it's loaded:
   (src/hazard_rules.stet).
 - If any run would use a pointer that the collector has moved, the call that moved it is among those
   hazards (src/moved_pointers.stet).
-- The two paths and the chain of calls that are found for a hazard are really in the program.
+- A finished report has an entry for every hazard of every pointer in every function, which names
+  its file, line, function and pointer. No entry is made for a call that isn't a hazard. Passing the
+  entries on to standard output is only tested.
+- A check exits with 0 only if there's no hazard, and so no run uses a moved pointer. It exits with
+  1 only if there is one. Neither happens if the input was refused or output was lost.
+- The two paths and the chain of calls that are found for a hazard are really in the program. The
+  line that's looked up for each call further down the chain is the first such call that can run.
+  Putting these into words is only tested.
+- The functions are sorted by file name, and then by line.
 
-Reading the export, going through every function and pointer, wording the report and the exit codes
-are only tested, and so is that paths are the shortest. One test compares whole reports on random
-exports with a separate, slow model. That a loaded program's indexes are in range is checked at run
-time.
+These are proved of loading:
+- It succeeds only if every named file was read, every line was parsed and accepted, and some
+  function is defined.
+- Given what the parser made of a line, the loader keeps just that. A `ptr` becomes a pointer that's
+  checked. A statement reads, overwrites, registers and calls just what it names, a jump leads to
+  just the blocks that it names, and a declaration applies to just the functions that it names.
+  This is proved a line at a time. That the lines add up to the right program is only tested.
+
+These are only tested:
+
+| What | How |
+|-|-|
+| Which lines the parser accepts, and what it makes of them | Against a separate grammar, on every one-token and one-character change to a set of sample lines (src/grammar.tests) |
+| Which exports are refused, as for a missing label or an undeclared variable | Against a separate statement of the format, on exports with lines added, moved or dropped (src/refusals.tests) |
+| The rest of the report: its wording, warnings and summary, the order within a function, that each hazard comes once, and that paths and chains are the shortest | Against a slow model, on random exports of up to three files that use every kind of line (src/model.tests) |
+| Error messages, exit code 3 and large exports | By examples, and the scripts in test/ |
+
+That a loaded program's indexes are in range is checked at run time. The proofs are about runs that
+end, and don't rule out a panic, which exits with 101.
 
 Time grows in step with the number of functions, and 100,000 small ones take under a second. Within
 one function it can grow with the square of its size: 40,000 lines with 5,000 pointers take under a
