@@ -49,6 +49,14 @@ def long_path(count):
     yield from (f"b{count}:", "return p", "}")
 
 
+# Generated bindings, which define each constant in turn and register nothing.
+def bindings(count):
+    yield from ("function init(ptr context, ptr module, ptr table) {", "ptr value", "top:")
+    for i in range(count):
+        yield from (f"value = call new_int(context, {i})", "call define(context, table, value)")
+    yield from ("return module", "}")
+
+
 report = check(
     "deep calls", deep_calls(100_000), "1 hazard in 100,000 functions, of which 100,000 may collect"
 )
@@ -58,3 +66,5 @@ check("interpreter", interpreter(5_000), "5,000 hazards in 1 function, of which 
 
 report = check("long path", long_path(200_000), "1 hazard in 1 function, of which 1 may collect")
 assert report[2].count(" -> ") == 200_001
+
+check("bindings", bindings(60_000), "359,998 hazards in 1 function, of which 1 may collect")
