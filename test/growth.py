@@ -1,0 +1,59 @@
+#!/usr/bin/env python3
+# The built program, $PROGRAM, should take time in step with what it reads and prints, wherever the
+# hazards and the other lines are. Each export here has one pointer, since many in one function do
+# cost more (README.md).
+import itertools
+import os
+import resource
+import subprocess
+
+COUNT = 30_000
+
+
+# Processor time, so that other scripts that are running don't count.
+def seconds_per_byte(lines):
+    with open("growth.ir", "w") as export:
+        export.writelines(line + "\n" for line in lines)
+    before = resource.getrusage(resource.RUSAGE_CHILDREN)
+    run = subprocess.run([os.environ["PROGRAM"], "growth.ir"], capture_output=True, timeout=60)
+    after = resource.getrusage(resource.RUSAGE_CHILDREN)
+    assert run.returncode == 1 and run.stdout.count(b": hazard in ") == COUNT, run.stderr
+    seconds = after.ru_utime + after.ru_stime - before.ru_utime - before.ru_stime
+    return seconds / (os.path.getsize("growth.ir") + len(run.stdout))
+
+
+def small_functions():
+    for i in range(COUNT):
+        yield from (f"function f{i}(ptr p) {{", "top:", "call gc()", "return p", "}")
+
+
+# Has all of the hazards in one function, and as many other lines in place of `filled`.
+def one_function(start, call, ending, filled):
+    outline = (
+        f"function f(ptr p, int n) {{; top:; {start}; <first block>; goto calls; "
+        f"calls:; <before the calls>; <calls>; <after the calls>; branch n to last, aside; "
+        f"last:; <last block>; {ending}; aside:; <other block>; return; }}; "
+        f"function g(int n) {{; top:; <callee>; call gc(); return; }}"
+    )
+    for line in outline.split("; "):
+        if line == "<calls>":
+            yield from [call] * COUNT
+        elif line == f"<{filled}>":
+            yield from ["n = n + 1"] * COUNT
+        elif not line.startswith("<"):
+            yield line
+
+
+usual = max(seconds_per_byte(small_functions()) for _ in range(3))
+slow = []
+for shape in itertools.product(
+    ["use n", "register p; unregister p"],
+    ["call g(n)", "call g(p)"],
+    ["return p", "use p; goto calls"],
+    ["first block", "before the calls", "after the calls", "last block", "other block", "callee"],
+):
+    ratio = seconds_per_byte(one_function(*shape)) / usual
+    print(f"{shape}: {ratio:.1f} times the usual")
+    if ratio > 10:
+        slow.append(shape)
+assert not slow, f"{len(slow)} shapes are slow, such as {slow[0]}"
