@@ -2,7 +2,7 @@
 // they share no code with the checker that they judge.
 import ./collection { caller_leads_to_collection, leads_to_collection }
 import ./program { Body, Program, Step }
-import ./search { Path }
+import ./search { Path, Route }
 
 pub spec fn is_hazard_free(program: Program) -> Bool {
   every function in 0..program.functions.size {
@@ -70,6 +70,23 @@ pub spec fn leaves_unprotected(body: Body, pointer: Size, path: [Int], call: Int
     and path[path.size - 1] == call
     and every at in path { body.steps[at].action != :register(pointer) }
 }
+
+// Whether the route has the ends and the jumps of a path from the call to a use.
+pub spec fn is_route_to_use(body: Body, pointer: Size, route: Route, call: Int) -> Bool {
+  any path: Path {
+    leads_to_use(body, pointer, path.nodes, call) and route.sums_up(path.nodes, jumps(body))
+  }
+}
+
+// Whether the route has the ends and the jumps of an unprotected path to the call.
+pub spec fn is_unprotected_route(body: Body, pointer: Size, route: Route, call: Int) -> Bool {
+  any path: Path {
+    leaves_unprotected(body, pointer, path.nodes, call) and route.sums_up(path.nodes, jumps(body))
+  }
+}
+
+// A flag for each step, which says whether it's a jump.
+pub spec fn jumps(body: Body) -> [Bool] { body.steps.map(step => step.action is :jump) }
 
 pub spec fn overwrites(step: Step, pointer: Size) -> Bool {
   step.action == :assign(pointer)

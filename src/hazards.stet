@@ -5,7 +5,7 @@
 // - It holds an object, going forward from its assignments as far as an assignment of null.
 import ./hazard_rules as rules
 import ./program { Action, Body, Step }
-import ./search { Graph, Path, Query, Tree }
+import ./search { Graph, Path, Query, Route, Routes, Tree }
 
 part proofs/hazards
 
@@ -15,7 +15,9 @@ pub type Checker {
   backward: Graph,
   runs: Tree,
   mentions: List<List<Size>>,  // For each pointer, the steps that name it.
+  is_jump: List<Bool>,         // Has a flag for each step.
 }
+  claim @is_jump == rules.jumps(@body)
   claim is_reversal(@backward, @body.flow)
   claim every at in 0..@body.steps.size { @runs.has(at) == @body.can_run(at) }
   claim lists_mentions(@mentions, @body, @body.steps.size)
@@ -28,22 +30,28 @@ pub fn Checker.new(body: Body) -> Checker {
     backward: body.flow.reversed(),
     runs: body.search_from_entry(),
     mentions: find_mentions(body),
+    is_jump: body.steps.map(step => step.action is :jump),
   }
 }
 
-// The hazards of one pointer. Their paths are made on request, since together they can be far
-// larger than the function.
+// The hazards of one pointer. Their routes are made on request, since together they can be far
+// larger than the function. A route's landmarks are its jumps.
 pub type Hazards {
   pub readonly body: read Body,
   pub readonly pointer: Size,
   pub readonly calls: List<Size>,  // The steps that the pointer is held across, in order.
-  needed: Tree,
-  unprotected: Tree,
+  needed: Routes,
+  unprotected: Routes,
 }
-  claim is_reversal(@needed.graph, @body.flow) and asks_needed(@needed.query, @body, @pointer)
-  claim @unprotected.graph == @body.flow and asks_unprotected(@unprotected.query, @body, @pointer)
+  claim is_reversal(@needed.tree.graph, @body.flow)
+    and asks_needed(@needed.tree.query, @body, @pointer)
+  claim @unprotected.tree.graph == @body.flow
+    and asks_unprotected(@unprotected.tree.query, @body, @pointer)
+  claim @needed.is_landmark == rules.jumps(@body) and @unprotected.is_landmark == rules.jumps(@body)
   claim every call in @calls {
-    is_needed_after(@needed, @body, @pointer, call) and @unprotected.has(call)
+    is_needed_after(@needed.tree, @body, @pointer, call)
+      and @unprotected.tree.has(call)
+      and @body.steps[call].action is :call(_, _)
   }
 
 // `may_collect` has a flag for each function. Returns none if the pointer has no hazard.
@@ -68,27 +76,34 @@ pub fn Checker.find(self, pointer: Size, may_collect: [Bool]) -> Hazards? {
   holding = @search_holding(pointer)
   calls = exposed.filter(call => holding.has(call))
   if calls.is_empty() { return none }
-  Hazards { body: @body, pointer, calls, needed, unprotected }
+  Hazards {
+    body: @body,
+    pointer,
+    calls,
+    needed: Routes.new(needed, @is_jump),
+    unprotected: Routes.new(unprotected, @is_jump),
+  }
 }
 
-// A shortest path from the call to a use of the pointer.
-pub fn Hazards.path_to_use(self, call: Size) -> List<Int> {
+// Sums up a shortest path from the call to a use of the pointer.
+pub fn Hazards.route_to_use(self, call: Size) -> Route {
   proved require @calls.has(call)
-  claim rules.leads_to_use(@body, @pointer, result, call)
+  claim rules.is_route_to_use(@body, @pointer, result, call)
 
-  next = @body.flow.successors[call].first_where(step => @needed.has(step))
+  next = @body.flow.successors[call].first_where(step => @needed.tree.has(step))
     else panic("the pointer is needed after this call")
-  path = @needed.path_to(next) + [call]
-  proof search_path_leads_to_use(@needed, @body, @pointer, path[..path.size - 1], call, next)
-  path.reversed()
+  back = @needed.to(next)
+  route = Route { first: call, landmarks: back.landmarks.reversed(), last: back.first }
+  proof search_route_leads_to_use(@needed.tree, @body, @pointer, back, route, next)
+  route
 }
 
-// A shortest path to the call from where the pointer begins to be unprotected.
-pub fn Hazards.unprotected_path(self, call: Size) -> List<Int> {
+// Sums up a shortest path to the call from where the pointer begins to be unprotected.
+pub fn Hazards.unprotected_route(self, call: Size) -> Route {
   proved require @calls.has(call)
-  claim rules.leaves_unprotected(@body, @pointer, result, call)
+  claim rules.is_unprotected_route(@body, @pointer, result, call)
 
-  @unprotected.path_to(call)
+  @unprotected.to(call)
 }
 
 fn Checker.search_needed(self, pointer: Size) -> Tree {

@@ -1,7 +1,8 @@
 import ./exports { load }
 
 // The lines follow the label `top` of a function with a parameter p and a local q, and are numbered
-// from 1. Each hazard is given as its pointer, and the lines on the path from the call to the use.
+// from 1. Each hazard is given as its pointer, and the lines of the call, the jumps after it and
+// the use.
 fn hazards_in(lines: Str) -> List<Text> {
   program = load("function f(ptr p, int n) [; ptr q; top:; {lines}; ]")
   body = program.functions[0].body else panic("f comes first")
@@ -11,7 +12,9 @@ fn hazards_in(lines: Str) -> List<Text> {
   for pointer, name in body.pointers {
     found = checker.find(pointer, may_collect) else continue
     for call in found.calls {
-      all.push("{name} {found.path_to_use(call).map(at => body.steps[at].line - 3)}")
+      route = found.route_to_use(call)
+      steps = [route.first] + route.landmarks.filter(at => at != route.last) + [route.last]
+      all.push("{name} {steps.map(at => body.steps[at].line - 3)}")
     }
   }
 

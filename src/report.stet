@@ -3,6 +3,7 @@ import ./collection { Collection, leads_to_collection }
 import ./hazard_rules as rules
 import ./hazards { Checker, Hazards }
 import ./program { Body, Function, Program }
+import ./search { Route }
 
 // Passes the report to `write` a piece at a time, and returns the number of hazards.
 pub fn write_report<E>(program: Program, write: fn(Str) fails E) -> Size {
@@ -184,28 +185,25 @@ fn describe_hazard(chains: Chains, function: Function, found: Hazards, call: Siz
   :call(callee, _) = step.action else panic("a hazard is at a call")
   pointer = body.pointers[found.pointer]
   held = "`{pointer}` is held across a call to {chains.program.functions[callee].name}"
-  to_use = found.path_to_use(call)
-  to_call = found.unprotected_path(call)
-  since = if to_call[0] == 0 { "entry" } else { "line {body.steps[to_call[0]].line}" }
+  to_use = found.route_to_use(call)
+  to_call = found.unprotected_route(call)
+  since = if to_call.first == 0 { "entry" } else { "line {body.steps[to_call.first].line}" }
   """
     {body.file}:{step.line}: hazard in {function.name}: {held}
-      unprotected since {since}: {describe_path(body, to_call)}
-      used later at line {body.steps[to_use[to_use.size - 1]].line}: {describe_path(body, to_use)}
+      unprotected since {since}: {describe_route(body, to_call)}
+      used later at line {body.steps[to_use.last].line}: {describe_route(body, to_use)}
     {chains.describe(function, step.line, callee)}
 
     """
 }
 
-// Names the block that the path begins in, and each block that it jumps to.
-fn describe_path(body: Body, path: [Int]) -> Text {
-  var text = copy body.labels[body.steps[path[0]].block]
-  for i in 1..path.size {
-    if body.steps[path[i - 1]].action is :jump {
-      text.add(" -> {body.labels[body.steps[path[i]].block]}")
-    }
-  }
-
-  text
+// Names each block that the route goes through. It leaves all but the last by a jump, and may end
+// at the last one's jump too.
+fn describe_route(body: Body, route: Route) -> Text {
+  var labels = route.landmarks.map(jump => body.labels[body.steps[jump].block][..])
+  last = body.steps[route.last]
+  if last.action is not :jump { labels.push(body.labels[last.block]) }
+  labels.join(" -> ")
 }
 
 // What it takes to show the calls that lead to a collection.

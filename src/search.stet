@@ -1,4 +1,5 @@
 // Directed graphs, and the breadth-first search that answers each of the checker's questions.
+part routes
 
 // The nodes are numbered from 0.
 pub data Graph { successors: List<List<Size>> }
@@ -218,13 +219,13 @@ spec fn are_explored(graph: Graph, marks: [Mark], visits: [Visit], count: Int) -
   }
 }
 
-spec fn Tree.route(self, at: Int) -> [Int] {
+spec fn Tree.path_of(self, at: Int) -> [Int] {
   require 0 <= at < @visits.size
   claim @query.allows(@graph, result, @visits[at].node)
   decreases at
 
   visit = @visits[at]
-  if visit.parent is some(parent) { @route(parent) + [visit.node] } else { [visit.node] }
+  if visit.parent is some(parent) { @path_of(parent) + [visit.node] } else { [visit.node] }
 }
 
 proof fn finds_what_is_reached(tree: Tree, node: Int) {
@@ -232,6 +233,6 @@ proof fn finds_what_is_reached(tree: Tree, node: Int) {
   claim tree.has(node) == tree.query.reaches(tree.graph, node)
 
   if tree.marks[node] is :visited(at) {
-    prove tree.query.allows(tree.graph, Path { nodes: tree.route(at) }.nodes, node)
+    prove tree.query.allows(tree.graph, Path { nodes: tree.path_of(at) }.nodes, node)
   }
 }

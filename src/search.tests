@@ -35,3 +35,17 @@ test "no edge would shorten a path" (edges: List<(Node, Node)>, start: Node) {
     if tree.has(from) { expect tree.path_to(to).size <= tree.path_to(from).size + 1 }
   }
 }
+
+test "a route has the ends and the landmarks of the tree's path" (
+  edges: List<(Node, Node)>,
+  starts: List<Node>,
+  landmarks: List<Node>,
+) {
+  tree = graph_of(edges).search(Query { starts: starts.map(start => Size(start)) })
+  routes = Routes.new(tree, List.filled_by(6, node => landmarks.any(each => each == node)))
+  for node in tree.nodes() {
+    path = tree.path_to(node)
+    passed = path.filter(at => landmarks.any(each => each == at))
+    expect routes.to(node) == Route { first: path[0], landmarks: passed, last: node }
+  }
+}

@@ -72,6 +72,40 @@ proof fn search_path_leads_to_use(
   claim rules.leads_to_use(body, pointer, (path + [call]).reversed(), call)
 }
 
+// `back` sums up the search's path from a use to `next`, the step after the call. `route` turns it
+// around, and begins at the call.
+proof fn search_route_leads_to_use(
+  needed: Tree,
+  body: Body,
+  pointer: Size,
+  back: Route,
+  route: Route,
+  next: Int,
+) {
+  require is_reversal(needed.graph, body.flow) and asks_needed(needed.query, body, pointer)
+  require any found: Path {
+    needed.query.allows(needed.graph, found.nodes, next)
+      and back.sums_up(found.nodes, rules.jumps(body))
+  }
+
+  require route.landmarks == back.landmarks.reversed() and route.last == back.first
+  require body.flow.has_edge(route.first, next) and body.steps[route.first].action is :call(_, _)
+  require not rules.overwrites(body.steps[route.first], pointer)
+  claim rules.is_route_to_use(body, pointer, route, route.first)
+
+  prove every found: Path {
+    if needed.query.allows(needed.graph, found.nodes, next)
+        and back.sums_up(found.nodes, rules.jumps(body)) {
+      rules.is_route_to_use(body, pointer, route, route.first)
+    }
+  } by {
+    spec backward = found.nodes + [route.first]
+    search_path_leads_to_use(needed, body, pointer, found.nodes, route.first, next)
+    search.landmarks_reverse(backward, rules.jumps(body))
+    prove route.sums_up(Path { nodes: backward.reversed() }.nodes, rules.jumps(body))
+  }
+}
+
 proof fn needed_means_used(needed: Tree, body: Body, pointer: Size, call: Int) {
   require is_reversal(needed.graph, body.flow) and asks_needed(needed.query, body, pointer)
   require every at in 0..body.steps.size {
