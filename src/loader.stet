@@ -96,7 +96,9 @@ fn Loader.add_outside(edit self, parsed: Line, file: Str, line: Int) -> Draft? {
 
 fn Loader.add_inside(edit self, edit draft: Draft, parsed: Line, line: Int) {
   claim if succeeds {
-    draft.keeps(old draft) and @keeps_others(old self, parsed, draft.function)
+    draft.keeps(old draft)
+      and draft.adds_nothing_else(old draft, parsed)
+      and @keeps_others(old self, parsed, draft.function)
   }
 
   claim if succeeds {

@@ -31,6 +31,7 @@ spec fn Draft.declares(self, variables: [Variable]) -> Bool {
 // Whether the steps so far just assign each parameter that's a pointer.
 spec fn Draft.begins_with(self, parameters: [Variable]) -> Bool {
   @declares(parameters)
+    and @jumps.is_empty()
     and @steps.size == @pointers.size + 1
     and every pointer in 0..@pointers.size { @steps[pointer + 1].action == :assign(pointer) }
 }
@@ -42,6 +43,19 @@ spec fn Draft.keeps(self, earlier: Draft) -> Bool {
     and earlier.pointers.is_prefix_of(@pointers)
     and every label, start in earlier.block_starts { @block_starts.get(label) == start }
     and every at in 0..earlier.steps.size { @jumps.get(at) == earlier.jumps.get(at) }
+}
+
+// Whether each step, block and pointer that's new since an earlier draft is one that this line
+// gives.
+spec fn Draft.adds_nothing_else(self, earlier: Draft, parsed: Line) -> Bool {
+  (@steps.size == earlier.steps.size or parsed is :statement(_))
+    and every label, _ in @block_starts {
+      earlier.block_starts.has(label) or (parsed is :label(name) and name == label)
+    }
+    and every pointer in earlier.pointers.size..@pointers.size {
+      parsed is :variables(variables)
+        and any variable in variables { variable.name == @pointers[pointer] }
+    }
 }
 
 // Whether the last step is this statement, with its call and the labels that it names.
