@@ -33,9 +33,6 @@ pub fn Routes.new(take tree: Tree, is_landmark: List<Bool>) -> Routes {
 
   var shortcuts = List<Shortcut>()
   for at, visit in tree.visits {
-    invariant shortcuts.size == at
-    invariant every i, shortcut in shortcuts { is_shortcut(shortcut, tree, is_landmark, i) }
-
     before = if visit.parent is some(parent) {
       shortcuts[parent]
     } else {

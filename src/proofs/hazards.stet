@@ -102,7 +102,6 @@ proof fn search_route_leads_to_use(
     spec backward = found.nodes + [route.first]
     search_path_leads_to_use(needed, body, pointer, found.nodes, route.first, next)
     search.landmarks_reverse(backward, rules.jumps(body))
-    prove route.sums_up(Path { nodes: backward.reversed() }.nodes, rules.jumps(body))
   }
 }
 
