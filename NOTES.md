@@ -11,6 +11,19 @@
 - **Can a declaration overrule an exported body?** We say no. `nogc` speaks only for unknown
   functions, so a wrong one can't hide a collection that the export shows. It gets a warning, which
   doesn't change the exit code.
+- **Should an empty file among others be refused?** We say no, since a source file may have no
+  functions. But if the exporter fails on one file, or stops between two functions, the hazards in
+  what's missing go unreported, and the check can pass. An end marker in the format would show that.
+- **Should an export that never calls a `collector` be refused?** We say no, since unknown functions
+  are assumed to collect. But if the collector's body is exported, and its declaration is missing or
+  misspelled, the check can pass. The only sign is the summary's count of functions that may collect.
+- **Can a callee assign its caller's variable, as `fill(&q)` does in C?** We say no, so the exporter
+  has to write `q = call fill()`. After `call fill(q)`, a local q still holds no object, and its
+  hazards go unreported.
+- **Does `ptr q` in a loop make a new variable each time around?** We say no, which errs toward
+  reporting: q keeps its last value unless the exporter writes `q = null`.
+- **Does a real function have tens of thousands of pointers?** We assume not. Such a function can
+  take minutes (README.md).
 
 ## Rules that must always hold
 1. If some run of a function could use a pointer that the collector has moved, I'm told.

@@ -25,6 +25,7 @@ input if none is named.
 | 1 | There are hazards. |
 | 2 | The command line or the input is wrong, or the input defines no function. |
 | 3 | The report couldn't be written. |
+| 141 | The report's reader stopped early, as `head` does. |
 
 ## The export format
 
@@ -71,7 +72,8 @@ after `0x`, and has no suffix.
 
 ## What's proved, and what's tested
 
-These are proved, for any program once it's loaded:
+These are proved, for any program once it's loaded. They're about the export, so they can't cover
+what it leaves out, such as an object in an `int` or a callee that assigns its caller's variable.
 - A function is marked as one that may collect exactly when calls that can run lead from it to a
   collector or an unknown function, or it is one.
 - A call is found to be a hazard for a pointer exactly when it's to such a function, some path gets
@@ -85,10 +87,11 @@ These are proved, for any program once it's loaded:
   entries on to standard output is only tested.
 - A check exits with 0 only if there's no hazard, and so no run uses a moved pointer. It exits with
   1 only if there is one. Neither happens if the input was refused or output was lost.
-- The two paths and the chain of calls that are found for a hazard are really in the program. The
-  line that's looked up for each call further down the chain is the first such call that can run.
-  Putting these into words is only tested.
-- The functions are sorted by file name, and then by line.
+- The two paths that are found for a hazard, each given by its ends and its jumps, are really in the
+  program, and so is the chain of calls. The line that's looked up for each call further down the
+  chain is the first such call that can run. Putting these into words is only tested.
+- The functions are sorted by file name, and then by line. That the report keeps to this order is
+  only tested.
 
 These are proved of loading:
 - It succeeds only if every named file was read, every line was parsed and accepted, and some
@@ -105,11 +108,12 @@ These are only tested:
 | Which lines the parser accepts, and what it makes of them | Against a separate grammar, on every one-token and one-character change to a set of sample lines (src/grammar.tests) |
 | Which exports are refused, as for a missing label or an undeclared variable | Against a separate statement of the format, on exports with lines added, moved or dropped (src/refusals.tests) |
 | The rest of the report: its wording, warnings and summary, the order within a function, that each hazard comes once, and that paths and chains are the shortest | Against a slow model, on random exports of up to three files that use every kind of line (src/model.tests) |
-| Error messages, exit code 3 and large exports | By examples, and the scripts in test/ |
+| Error messages, exit code 3, large exports and how time grows | By examples, and the scripts in test/ |
 
-That a loaded program's indexes are in range is checked at run time. The proofs are about runs that
-end, and don't rule out a panic, which exits with 101.
+That a loaded program's indexes are in range is checked at run time. The proofs don't show that a
+check finishes, or rule out a panic, which exits with 101.
 
-Time grows in step with the number of functions, and 100,000 small ones take under a second. Within
-one function it can grow with the square of its size: 40,000 lines with 5,000 pointers take under a
-second, and six times as many take 20 seconds.
+Time grows in step with the export and the report, and 100,000 small functions take under a second.
+The exception is a function with thousands of pointers, where it grows as pointers times lines:
+30,000 lines with 5,000 pointers take a second or two, and four times as many take up to 25 seconds.
+The report itself can be large, since each hazard lists all of its blocks and calls.
