@@ -40,7 +40,7 @@ test "hazards come by file name before line" with scenarios {
   rest = "(ptr p) \{\ntop:\ncall gc()\nreturn p\n}"
   with_tool(() => {
     write_file("a.ir", "\n\nfunction g{rest}")
-    write_file("b.ir", "function f{rest}")
+    write_file("b.ir", "function f{rest}\ncollector gc")
     report = run_command("b.ir a.ir").stdout
     expect report.starts_with("a.ir:5: hazard in g") and report.contains("\nb.ir:3: hazard in f")
   })
@@ -55,7 +55,7 @@ test "an export with no hazard passes, from a file or standard input" with scena
 }
 
 test "the command's report and exit code agree with the model" (seed: u64) with scenarios {
-  export = random_export(seed)
+  export = random_export(seed).completed()
   with_tool(() => {
     for file in export.files { write_file(file.name, file.text()) }
     run = run_command(export.files.map(file => file.name).join(" "))

@@ -222,3 +222,28 @@ pub fn random_export(seed: u64) -> Export {
 
   export
 }
+
+// Adds what the command asks of an export, which a random one may lack: something in each file, a
+// collector, and a call of each collector. Those calls can't run, so the hazards stay the same.
+pub fn Export.completed(take self) -> Export {
+  var export = self
+  for edit file in export.files { file.lines.push("# The export ends here.") }
+  export.collectors.push("spare")
+  edit file = export.files[0]
+  file.lines.push("collector spare")
+  line = file.lines.size + 1
+  file.lines.append(["function idle() \{", "b0:", "return", "b1:"])
+  for name in export.collectors { file.lines.push("call {name}()") }
+  file.lines.append(["return", "}"])
+  export.definitions.push(Definition {
+    name: "idle",
+    file: file.name,
+    line,
+    parameters: [],
+    pointers: [],
+    rows: [Row { text: "return", line: line + 2, jumps_to: [] }],
+    block_starts: [0],
+  })
+
+  export
+}

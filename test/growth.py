@@ -13,6 +13,7 @@ COUNT = 30_000
 # Processor time, so that other scripts that are running don't count.
 def seconds_per_byte(lines):
     with open("growth.ir", "w") as export:
+        export.write("collector gc\n")
         export.writelines(line + "\n" for line in lines)
     before = resource.getrusage(resource.RUSAGE_CHILDREN)
     run = subprocess.run([os.environ["PROGRAM"], "growth.ir"], capture_output=True, timeout=60)

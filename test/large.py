@@ -54,7 +54,7 @@ def bindings(count):
     yield from ("function init(ptr context, ptr module, ptr table) {", "ptr value", "top:")
     for i in range(count):
         yield from (f"value = call new_int(context, {i})", "call define(context, table, value)")
-    yield from ("return module", "}")
+    yield from ("return module", "dead:", "call gc()", "return", "}")
 
 
 report = check(

@@ -18,7 +18,17 @@ expect_text() {
   grep -qF -- "$2" "$1" || { echo "expected '$2' in $1, but got: $(cat "$1")"; exit 1; }
 }
 
-printf 'function f(ptr p) {\ntop:\n  call g()\n  return p\n}\n' > f.ir
+cat > f.ir <<'END'
+function f(ptr p) {
+top:
+  call g()
+  return p
+dead:
+  call gc()
+  return
+}
+collector gc
+END
 echo 'nogc g' > safe.ir
 
 expect_exit 1 "$PROGRAM" f.ir
