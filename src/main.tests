@@ -1,5 +1,6 @@
 // These tests run the real main on a simulated machine.
 import server/scenarios { CommandResult, run_command, write_file }
+import ./exports { expand }
 import ./model
 import ./random_exports { random_export }
 
@@ -82,6 +83,69 @@ test "input that can't be checked never passes" with scenarios {
       == refusal("<stdin>:2: this line belongs inside a function")
     expect run_command("heap.ir heap.ir")
       == refusal("heap.ir:4: `allocate` is already defined at heap.ir:4")
+  })
+}
+
+const concat_export =
+  "function concat(ptr left, ptr right) [; ptr result; entry:; result = call allocate(); "
+    + "use right; return result; ]"
+
+const heap_bodies = "function allocate() [; entry:; call collect(); return 1; ]; "
+  + "function collect() [; entry:; return; ]"
+
+test "a collector that's misspelled or undeclared doesn't hide a hazard" with scenarios {
+  stdout = """
+    strings.ir:4: hazard in concat: `right` is held across a call to allocate
+      unprotected since entry: entry
+      used later at line 5: entry
+      calls that lead to a collection:
+        strings.ir:4: concat calls allocate
+        heap.ir:4: allocate calls collect, the collector
+
+    1 hazard in 3 functions, of which 3 may collect
+
+    """
+  with_tool(() => {
+    write_file("strings.ir", expand(concat_export))
+    write_file("heap.ir", expand("collector colect; {heap_bodies}"))
+    expect run_command("strings.ir heap.ir")
+      == refusal("heap.ir:1: the collector `colect` is neither defined nor called")
+    write_file("heap.ir", expand(heap_bodies))
+    expect run_command("strings.ir heap.ir") == refusal("the input declares no collector")
+    write_file("heap.ir", expand("collector collect; {heap_bodies}"))
+    expect run_command("strings.ir heap.ir") == CommandResult { exit_code: 1, stdout }
+  })
+}
+
+test "input with no collector is refused even if it has a hazard" with scenarios {
+  with_tool(() => {
+    expect run_command("strings.ir") == refusal("the input declares no collector")
+  })
+}
+
+test "a variable doesn't stand for the collector of that name" with scenarios {
+  input = expand(
+    "collector minor; collector major, full; "
+      + "function step(int major) [; entry:; call minor(); call *major(); return; ]"
+  )
+  with_tool(() => {
+    expect run_command("", input: input)
+      == refusal("<stdin>:2: the collector `major` is neither defined nor called")
+  })
+}
+
+test "a collector may be just defined, or just called where no run gets to" with scenarios {
+  with_tool(() => {
+    write_file("names.ir", expand("collector minor, major; nogc never_mentioned"))
+    write_file(
+      "a.ir",
+      expand(
+        "function minor() [; entry:; return; ]; "
+          + "function step(ptr p) [; entry:; return p; dead:; call major(); return p; ]"
+      ),
+    )
+    expect run_command("names.ir a.ir")
+      == CommandResult { stdout: "0 hazards in 2 functions, of which 1 may collect\n" }
   })
 }
 
