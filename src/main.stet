@@ -5,6 +5,7 @@ import cli
 import io
 import printf
 import system
+import ./completeness { has_its_collectors }
 import ./hazard_rules { is_hazard_free }
 import ./loader { Loader }
 import ./moved_pointers
@@ -24,6 +25,8 @@ fn load(files: [cli.File]) -> Program {
   claim if succeeds {
     any function in result.functions { function.body is not none }
   }
+
+  claim if succeeds { has_its_collectors(result) }
 
   // No file is skipped, and no mistake in one is passed over.
   claim if succeeds {
@@ -70,6 +73,11 @@ fn main() -> u8 {
 
   claim if result == 1 {
     any load(_) returned program { not is_hazard_free(program) }
+  }
+
+  // There's no verdict unless a collector is declared, and each one is defined or called.
+  claim if result <= 1 {
+    any load(_) returned program { has_its_collectors(program) }
   }
 
   claim (result == 2) == (load never returned _)

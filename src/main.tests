@@ -1,8 +1,10 @@
 // These tests run the real main on a simulated machine.
+import random
 import server/scenarios { CommandResult, run_command, write_file }
 import ./exports { expand }
 import ./model
 import ./random_exports { random_export }
+import ./sketches { expected_refusal, random_sketches }
 
 const strings: [u8] = embed "../examples/strings.ir"
 const heap: [u8] = embed "../examples/heap.ir"
@@ -146,6 +148,22 @@ test "a collector may be just defined, or just called where no run gets to" with
     )
     expect run_command("names.ir a.ir")
       == CommandResult { stdout: "0 hazards in 2 functions, of which 1 may collect\n" }
+  })
+}
+
+test "input is refused just when it's wrong or incomplete" (seed: u64) with scenarios {
+  var rng = random.new(seed)
+  with_tool(() => {
+    for _ in 0..20 {
+      files = random_sketches(edit rng)
+      for file in files { write_file(file.name, file.text()) }
+      run = run_command(files.map(file => file.name).join(" "))
+      if expected_refusal(files) is some(message) {
+        expect run == refusal(message)
+      } else {
+        expect run.exit_code == 0 and run.stdout.starts_with("0 hazards") and run.stderr == ""
+      }
+    }
   })
 }
 

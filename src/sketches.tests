@@ -1,0 +1,112 @@
+// Makes small exports that are often incomplete, and says which message each should get. They have
+// few names, so that the same one turns up in several roles, and they have no hazards.
+import random { Rng }
+
+// The ways that a function can have another name in it.
+table Mention | lines: Str                        | is_call: Bool {
+  call        | "call NAME()"                     | true
+  assignment  | "int x; x = call NAME(1)"         | true
+  dead_call   | "return; dead:; call NAME()"      | true
+  variable    | "int NAME; use NAME"              | false
+  indirect    | "int NAME; call *NAME()"          | false
+  argument    | "ptr NAME; call other(NAME.NAME)" | false
+  label       | "goto NAME; NAME:"                | false
+  comment     | "# call NAME()"                   | false
+}
+
+type Item =
+  | comment
+  | mistake
+  | nogc
+  | collectors(List<Text>)
+  | function(name: Text, how: Mention, mentioned: Text)
+
+fn lines_of(item: Item) -> List<Text> {
+  text: Text = match item {
+    :comment => "# collector gc"
+    :mistake => "return"
+    :nogc => "nogc never_mentioned"
+    :collectors(declared) => "collector {declared.join(", ")}"
+    :function(name, how, mentioned) => {
+      "function {name}() \{; top:; {how.lines.replace("NAME", mentioned)}; return; }"
+    }
+  }
+
+  text.split_text("; ").map(line => copy line)
+}
+
+pub type Sketch { pub readonly name: Text, items: List<Item> }
+
+pub fn Sketch.text(self) -> Text { @items.flat_map(item => lines_of(item)).join("\n") }
+
+fn Sketch.place_of(self, at: Int) -> Text {
+  "{@name}:{1 + @items[..at].sum(item => lines_of(item).size)}"
+}
+
+const names: List<Text> = ["gc", "GC", "gc2"]
+
+fn random_name(edit rng: Rng) -> Text { names[rng.below(names.size)] }
+
+// The files are in the order that they're read in.
+pub fn random_sketches(edit rng: Rng) -> List<Sketch> {
+  var file_names: List<Text> = ["a.ir", "b.ir", "c.ir"], files = List<Sketch>()
+  var undefined = names + List.filled_by(12, i => "f{i}")
+  rng.shuffle(edit file_names)
+  rng.shuffle(edit undefined)
+  for name in file_names[..1 + rng.below(3)] {
+    var items = List<Item>()
+    for _ in 0..=rng.below(4) {
+      items.push(match rng.below(24) {
+        0 => :mistake
+        1 | 2 => :comment
+        3 | 4 => :nogc
+        5..=10 => :collectors(List.filled_by(1 + rng.below(2), _ => random_name(edit rng)))
+        else => {
+          how = Mention.all[rng.below(Mention.all.size)]
+          :function(undefined.remove(0), how, random_name(edit rng))
+        }
+      })
+    }
+
+    files.push(Sketch { name, items })
+  }
+
+  files
+}
+
+fn defines_or_calls(item: Item, name: Str) -> Bool {
+  item is :function(defined, how, mentioned)
+    and (defined == name or (how.is_call and mentioned == name))
+}
+
+// Returns none if the files should be accepted.
+pub fn expected_refusal(files: [Sketch]) -> Text? {
+  for file in files {
+    if file.items.find(:mistake) is some(at) {
+      return "{file.place_of(at)}: this line belongs inside a function"
+    }
+  }
+
+  items = files.flat_map(file => file.items)
+  if not items.any(item => item is :function(_, _, _)) { return "the input defines no function" }
+  if not items.any(item => item is :collectors(_)) { return "the input declares no collector" }
+  for file in files {
+    for at, declaration in file.items {
+      :collectors(declared) = declaration else continue
+      for name in declared {
+        if not items.any(item => defines_or_calls(item, name)) {
+          return "{file.place_of(at)}: the collector `{name}` is neither defined nor called"
+        }
+      }
+    }
+  }
+
+  none
+}
+
+test "sketches lead to every kind of answer" {
+  var rng = random.new(1)
+  answers = List.filled_by(300, _ => expected_refusal(random_sketches(edit rng)) else "accepted")
+  phrases: List<Text> = ["accepted", "belongs inside", "no function", "no collector", "neither"]
+  expect phrases.filter(phrase => answers.count(answer => answer.contains(phrase)) < 10) == []
+}
