@@ -14,9 +14,6 @@
 - **Should an empty file among others be refused?** We say no, since a source file may have no
   functions. But if the exporter fails on one file, or stops between two functions, the hazards in
   what's missing go unreported, and the check can pass. An end marker in the format would show that.
-- **Should an export that never calls a `collector` be refused?** We say no, since unknown functions
-  are assumed to collect. But if the collector's body is exported, and its declaration is missing or
-  misspelled, the check can pass. The only sign is the summary's count of functions that may collect.
 - **Can a callee assign its caller's variable, as `fill(&q)` does in C?** We say no, so the exporter
   has to write `q = call fill()`. After `call fill(q)`, a local q still holds no object, and its
   hazards go unreported.
@@ -34,6 +31,8 @@
    function that nobody declared safe.
 5. The path to the use and the calls to the collector that a report shows are really in my code.
 6. Input that breaks the format or defines no function is refused, and never passes as hazard-free.
+7. A check never passes unless a collector is declared, and every declared collector is defined or
+   called.
 
 ## Other rules
 - There's one hazard for each pointer and call. It shows a nearest use, though there may be others.

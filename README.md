@@ -23,7 +23,7 @@ input if none is named.
 |-|-|
 | 0 | There's no hazard. |
 | 1 | There are hazards. |
-| 2 | The command line or the input is wrong, or the input defines no function. |
+| 2 | The command line is wrong, or the input is wrong or plainly incomplete. |
 | 3 | The report couldn't be written. |
 | 141 | The report's reader stopped early, as `head` does. |
 
@@ -69,6 +69,24 @@ A VALUE is made of variables, fields such as `a.b.c`, whole numbers and `null`. 
 `!` or `~` before them and C's binary operators between them, but no parentheses. A name has ASCII
 letters, digits, `_` and `$`, and doesn't begin with a digit. A number is decimal, or hexadecimal
 after `0x`, and has no suffix.
+
+## Incomplete exports
+
+What an export leaves out can hide a hazard. So these are refused, with exit code 2, one message and
+no report. The message is for the first that applies:
+1. A file has a mistake. Files are taken in the order that they're named.
+2. The input defines no function.
+3. The input declares no collector.
+4. A name that's declared `collector` is neither defined nor called by name in any file, as when
+   it's misspelled. A call counts even if it can't be reached, but a variable of that name, or a call
+   through one, doesn't. Of several such names, the message gives the first that was read, at its
+   first declaration. A `nogc` name needn't be mentioned again.
+
+So to check part of an engine, include a file that declares the collector, and one that defines or
+calls it.
+
+Two slips still go unnoticed, and can let a hazard pass: a file that's cut between two functions,
+and a second collector that nobody declared.
 
 ## What's proved, and what's tested
 

@@ -1,19 +1,65 @@
 // Tells whether an export is plainly incomplete. What it leaves out could hide a hazard.
-import ./program { Program }
+import ./program { Function, Program }
+
+pub data Incomplete { message: Text }
+
+// Fails unless the program defines a function and has its collectors.
+pub fn check(program: Program) {
+  claim succeeds == (defines_a_function(program) and has_its_collectors(program))
+
+  if program.functions.all(function => function.body is none) {
+    fail Incomplete { message: "the input defines no function" }
+  }
+
+  if not program.functions.any(function => function.declared == :collector) {
+    fail Incomplete { message: "the input declares no collector" }
+  }
+
+  // Only its declarations name such a collector, so the first here is the first that was declared.
+  is_called = called_flags(program)
+  for id, function in program.functions {
+    if function.declared == :collector and function.body is none and not is_called[id] {
+      place = function.declared_at else panic("the loader keeps the place of each declaration")
+      problem = "the collector `{function.name}` is neither defined nor called"
+      fail Incomplete { message: "{place.file}:{place.line}: {problem}" }
+    }
+  }
+}
+
+// A flag for each function, which says whether any step calls it.
+fn called_flags(program: Program) -> List<Bool> {
+  claim result.size == program.functions.size
+  claim every id, flag in result { flag == has_call_of(program.functions, id) }
+
+  var flags = List.filled(program.functions.size, false)
+  for function in program.functions {
+    body = function.body else continue
+    for step in body.steps {
+      if step.action is :call(callee, _) { flags[callee] = true }
+    }
+  }
+
+  flags
+}
+
+pub spec fn defines_a_function(program: Program) -> Bool {
+  any function in program.functions { function.body is not none }
+}
 
 // Whether a collector is declared, and each one is a function that the export really has.
 pub spec fn has_its_collectors(program: Program) -> Bool {
   (any function in program.functions { function.declared == :collector })
     and every id, function in program.functions {
-      if function.declared == :collector { is_defined_or_called(program, id) }
+      if function.declared == :collector {
+        function.body is not none or has_call_of(program.functions, id)
+      }
     }
 }
 
 // A call counts whether or not it can run.
-pub spec fn is_defined_or_called(program: Program, id: Int) -> Bool {
-  program.functions.get(id) is some(function) and function.body is not none
-    or any caller in program.functions {
-      caller.body is some(body)
-        and any step in body.steps { step.action is :call(callee, _) and callee == id }
-    }
+spec fn has_call_of(callers: [Function], id: Int) -> Bool {
+  any caller in callers {
+    caller.body is some(body)
+      and any step in body.steps { step.action is :call(callee, _) and callee == id }
+  }
 }

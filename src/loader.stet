@@ -1,6 +1,6 @@
 // Puts the lines of one or more exports together as a Program, and refuses any that don't add up.
 import ./hazard_rules { overwrites }
-import ./program { Action, Body, Declaration, Function, Program, Step }
+import ./program { Action, Body, Declaration, Function, Place, Program, Step }
 import ./search { Graph }
 import ./syntax { Line, Statement, Variable }
 
@@ -73,8 +73,8 @@ fn Loader.add_outside(edit self, parsed: Line, file: Str, line: Int) -> Draft? {
 
   match parsed {
     :blank => {}
-    :collectors(names) => for name in names { @declare(name, :collector, line) }
-    :never_collect(names) => for name in names { @declare(name, :nogc, line) }
+    :collectors(names) => for name in names { @declare(name, :collector, file, line) }
+    :never_collect(names) => for name in names { @declare(name, :nogc, file, line) }
     :function(name, parameters) => {
       function = @id_of(name)
       if @functions[function].body is some(body) {
@@ -130,13 +130,14 @@ fn Loader.add_inside(edit self, edit draft: Draft, parsed: Line, line: Int) {
   }
 }
 
-fn Loader.declare(edit self, name: Str, declaration: Declaration, line: Int) {
+fn Loader.declare(edit self, name: Str, declaration: Declaration, file: Str, line: Int) {
   id = @id_of(name)
   if @functions[id].declared is some(earlier) and earlier != declaration {
     fail Problem { line, message: "`{name}` is declared both `collector` and `nogc`" }
   }
 
   @functions[id].declared = declaration
+  if @functions[id].declared_at is none { @functions[id].declared_at = Place { file, line } }
 }
 
 fn Loader.id_of(edit self, name: Str) -> Size {

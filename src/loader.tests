@@ -13,7 +13,8 @@ test "a function becomes steps and edges" {
     "function f(int n, ptr a) [; ptr b; top:; b = call g(a, n); n = b.size; "
       + "branch n to top, done; done:; return b; ]; nogc g"
   )
-  expect loaded.functions[1] == Function { name: "g", declared: :nogc }
+  expect loaded.functions[1]
+    == Function { name: "g", declared: :nogc, declared_at: Place { file: "x.ir", line: 10 } }
   body = try loaded.functions[0].body
   expect body.pointers == ["a", "b"] and body.labels == ["top", "done"]
   expect body.steps == [
@@ -40,7 +41,7 @@ test "files share their functions, but not their definitions" {
 }
 
 test "a byte-order mark and CR LF make no difference" {
-  expect load("\u{feff}nogc f\r\nnogc g\r\n") == load("nogc f, g")
+  expect load("\u{feff}nogc f\r\nnogc g\r\n") == load("nogc f; nogc g")
 }
 
 test "a function that's cut short or out of place is refused" {

@@ -5,7 +5,7 @@ import cli
 import io
 import printf
 import system
-import ./completeness { has_its_collectors }
+import ./completeness { defines_a_function, has_its_collectors }
 import ./hazard_rules { is_hazard_free }
 import ./loader { Loader }
 import ./moved_pointers
@@ -22,11 +22,7 @@ Options is cli.Cli { files as "FILE" }
 data BadInput { message: Text }
 
 fn load(files: [cli.File]) -> Program {
-  claim if succeeds {
-    any function in result.functions { function.body is not none }
-  }
-
-  claim if succeeds { has_its_collectors(result) }
+  claim if succeeds { defines_a_function(result) and has_its_collectors(result) }
 
   // No file is skipped, and no mistake in one is passed over.
   claim if succeeds {
@@ -47,12 +43,8 @@ fn load(files: [cli.File]) -> Program {
     add_export(edit loader, printf.replace_control_chars(file.text()), io.read(file.path()))
   }
 
-  // An exporter that broke and wrote nothing mustn't look like an engine with no hazards.
   program = loader.finish()
-  if program.functions.all(function => function.body is none) {
-    fail BadInput { message: "the input defines no function" }
-  }
-
+  completeness.check(program) catch e { fail BadInput { message: e.message } }
   program
 }
 

@@ -2,7 +2,8 @@
 // object pointers are left out.
 import ./search { Graph, Path, Query, Tree }
 
-// Has every function that the export defines, declares or calls.
+// Has every function that the export defines, declares or calls, in the order that it first does
+// so.
 pub data Program { functions: List<Function> }
   where every function in functions {
     if function.body is some(body) {
@@ -12,9 +13,16 @@ pub data Program { functions: List<Function> }
     }
   }
 
-pub data Function { name: Text, declared: Declaration? = none, body: Body? = none }
+pub data Function {
+  name: Text,
+  declared: Declaration? = none,
+  declared_at: Place? = none,  // Its first declaration, if it has several.
+  body: Body? = none,
+}
 
 pub type Declaration = collector | nogc
+
+pub data Place { file: Text, line: Int }
 
 // A run begins at step 0, and goes on along the edges of `flow`. None of them leads back to step 0.
 pub data Body {
