@@ -151,6 +151,30 @@ test "a collector may be just defined, or just called where no run gets to" with
   })
 }
 
+test "an empty file among others is refused, before any later mistake" with scenarios {
+  with_tool(() => {
+    write_file("heap.ir", expand("collector collect; {heap_bodies}"))
+    write_file("strings.ir", "")
+    write_file("blank.ir", "\u{feff} \t\r\n\n")
+    write_file("bad.ir", "not an export\n")
+    expect run_command("strings.ir heap.ir") == refusal("strings.ir: the file is empty")
+    expect run_command("strings.ir") == refusal("strings.ir: the file is empty")
+    expect run_command("heap.ir blank.ir bad.ir") == refusal("blank.ir: the file is empty")
+    expect run_command("blank.ir gone.ir") == refusal("blank.ir: the file is empty")
+    expect run_command("bad.ir blank.ir")
+      == refusal("bad.ir:1: `not` doesn't begin any statement or declaration, at column 1")
+  })
+}
+
+test "a comment is enough to make a file count" with scenarios {
+  with_tool(() => {
+    write_file("heap.ir", expand("collector collect; {heap_bodies}"))
+    write_file("tables.ir", each("# tables.c has no functions\n", "\u{feff}\n #"))
+    expect run_command("tables.ir heap.ir")
+      == CommandResult { stdout: "0 hazards in 2 functions, of which 2 may collect\n" }
+  })
+}
+
 test "input is refused just when it's wrong or incomplete" (seed: u64) with scenarios {
   var rng = random.new(seed)
   with_tool(() => {
