@@ -42,6 +42,12 @@ fn called_flags(program: Program) -> List<Bool> {
   flags
 }
 
+// Whether the bytes are nothing but spaces, tabs, line ends and byte-order marks.
+pub spec fn holds_nothing(contents: [u8]) -> Bool {
+  is_utf8(contents)
+    and every code in utf8_chars(contents) { code is 0x20 | 0x09 | 0x0a | 0x0d | 0xfeff }
+}
+
 pub spec fn defines_a_function(program: Program) -> Bool {
   any function in program.functions { function.body is not none }
 }

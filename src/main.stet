@@ -5,7 +5,7 @@ import cli
 import io
 import printf
 import system
-import ./completeness { defines_a_function, has_its_collectors }
+import ./completeness { defines_a_function, has_its_collectors, holds_nothing }
 import ./hazard_rules { is_hazard_free }
 import ./loader { Loader }
 import ./moved_pointers
@@ -24,11 +24,11 @@ data BadInput { message: Text }
 fn load(files: [cli.File]) -> Program {
   claim if succeeds { defines_a_function(result) and has_its_collectors(result) }
 
-  // No file is skipped, and no mistake in one is passed over.
+  // No file is skipped or empty, and no mistake in one is passed over.
   claim if succeeds {
     every file in files {
       any io.read(path) returned bytes {
-        path == file.path() and add_export(contents: bytes) returned _
+        path == file.path() and not holds_nothing(bytes) and add_export(contents: bytes) returned _
       }
     }
   }

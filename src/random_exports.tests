@@ -50,7 +50,7 @@ const operators: List<Text> = [
   "*", "/", "%", "+", "-", "<<", ">>", "<", "<=", ">", ">=", "==", "!=", "&", "^", "|", "&&", "||",
 ]
 
-fn pick(edit rng: Rng, choices: [Text]) -> Text { choices[rng.below(choices.size)] }
+pub fn pick(edit rng: Rng, choices: [Text]) -> Text { choices[rng.below(choices.size)] }
 
 // What a statement may name.
 data Scope { variables: List<Text> = [], pointers: List<Text> = [], block_count: Int }

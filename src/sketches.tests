@@ -1,6 +1,7 @@
 // Makes small exports that are often incomplete, and says which message each should get. They have
 // few names, so that the same one turns up in several roles, and they have no hazards.
 import random { Rng }
+import ./random_exports { pick }
 
 // The ways that a function can have another name in it.
 table Mention | lines: Str                        | is_call: Bool {
@@ -15,6 +16,7 @@ table Mention | lines: Str                        | is_call: Bool {
 }
 
 type Item =
+  | blank(Text)
   | comment
   | mistake
   | nogc
@@ -23,6 +25,7 @@ type Item =
 
 fn lines_of(item: Item) -> List<Text> {
   text: Text = match item {
+    :blank(spaces) => spaces
     :comment => "# collector gc"
     :mistake => "return"
     :nogc => "nogc never_mentioned"
@@ -35,17 +38,17 @@ fn lines_of(item: Item) -> List<Text> {
   text.split_text("; ").map(line => copy line)
 }
 
-pub type Sketch { pub readonly name: Text, items: List<Item> }
+pub type Sketch { pub readonly name: Text, start: Text, items: List<Item>, line_ending: Text }
 
-pub fn Sketch.text(self) -> Text { @items.flat_map(item => lines_of(item)).join("\n") }
+pub fn Sketch.text(self) -> Text {
+  @start + @items.flat_map(item => lines_of(item)).join(@line_ending)
+}
 
 fn Sketch.place_of(self, at: Int) -> Text {
   "{@name}:{1 + @items[..at].sum(item => lines_of(item).size)}"
 }
 
 const names: List<Text> = ["gc", "GC", "gc2"]
-
-fn random_name(edit rng: Rng) -> Text { names[rng.below(names.size)] }
 
 // The files are in the order that they're read in.
 pub fn random_sketches(edit rng: Rng) -> List<Sketch> {
@@ -55,20 +58,27 @@ pub fn random_sketches(edit rng: Rng) -> List<Sketch> {
   rng.shuffle(edit undefined)
   for name in file_names[..1 + rng.below(3)] {
     var items = List<Item>()
-    for _ in 0..=rng.below(4) {
+    is_empty = rng.below(10) == 0
+    for _ in 0..rng.below(5) {
+      items.push(:blank(pick(edit rng, ["", "", " ", "\t", " \t "])))
+    }
+
+    for _ in 0..(if is_empty { 0 } else { 1 + rng.below(4) }) {
       items.push(match rng.below(24) {
         0 => :mistake
         1 | 2 => :comment
         3 | 4 => :nogc
-        5..=10 => :collectors(List.filled_by(1 + rng.below(2), _ => random_name(edit rng)))
+        5..=10 => :collectors(List.filled_by(1 + rng.below(2), _ => pick(edit rng, names)))
         else => {
           how = Mention.all[rng.below(Mention.all.size)]
-          :function(undefined.remove(0), how, random_name(edit rng))
+          :function(undefined.remove(0), how, pick(edit rng, names))
         }
       })
     }
 
-    files.push(Sketch { name, items })
+    rng.shuffle(edit items)
+    start = pick(edit rng, ["", "\u{feff}"])
+    files.push(Sketch { name, start, items, line_ending: pick(edit rng, ["\n", "\r\n"]) })
   }
 
   files
@@ -82,6 +92,7 @@ fn defines_or_calls(item: Item, name: Str) -> Bool {
 // Returns none if the files should be accepted.
 pub fn expected_refusal(files: [Sketch]) -> Text? {
   for file in files {
+    if file.items.all(item => item is :blank(_)) { return "{file.name}: the file is empty" }
     if file.items.find(:mistake) is some(at) {
       return "{file.place_of(at)}: this line belongs inside a function"
     }
@@ -107,6 +118,8 @@ pub fn expected_refusal(files: [Sketch]) -> Text? {
 test "sketches lead to every kind of answer" {
   var rng = random.new(1)
   answers = List.filled_by(300, _ => expected_refusal(random_sketches(edit rng)) else "accepted")
-  phrases: List<Text> = ["accepted", "belongs inside", "no function", "no collector", "neither"]
+  phrases: List<Text> = [
+    "accepted", "is empty", "belongs inside", "no function", "no collector", "neither",
+  ]
   expect phrases.filter(phrase => answers.count(answer => answer.contains(phrase)) < 10) == []
 }
