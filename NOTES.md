@@ -11,9 +11,6 @@
 - **Can a declaration overrule an exported body?** We say no. `nogc` speaks only for unknown
   functions, so a wrong one can't hide a collection that the export shows. It gets a warning, which
   doesn't change the exit code.
-- **Should an empty file among others be refused?** We say no, since a source file may have no
-  functions. But if the exporter fails on one file, or stops between two functions, the hazards in
-  what's missing go unreported, and the check can pass. An end marker in the format would show that.
 - **Can a callee assign its caller's variable, as `fill(&q)` does in C?** We say no, so the exporter
   has to write `q = call fill()`. After `call fill(q)`, a local q still holds no object, and its
   hazards go unreported.
@@ -33,6 +30,8 @@
 6. Input that breaks the format or defines no function is refused, and never passes as hazard-free.
 7. A check never passes unless a collector is declared, and every declared collector is defined or
    called.
+8. A check never passes if one of the files that I named is empty.
+9. Input that's well formed, and that rules 6 to 8 don't rule out, is never refused.
 
 ## Other rules
 - There's one hazard for each pointer and call. It shows a nearest use, though there may be others.
@@ -48,5 +47,8 @@
 - Only the first mistake that's found in the input is reported. A jump to a missing block is found
   at its function's `}`.
 - A file may begin with a byte-order mark, and only a comment may have bytes that aren't UTF-8.
+- In an empty file, a lone CR counts as a line end, and byte-order marks may be anywhere. Any other
+  character, even a form feed, means that it isn't empty.
+- Empty standard input gets "the input defines no function", since it isn't a named file.
 - Control characters in a file's name are replaced when it's shown.
 - Standard input isn't read if a file is named.

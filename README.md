@@ -74,7 +74,9 @@ after `0x`, and has no suffix.
 
 What an export leaves out can hide a hazard. So these are refused, with exit code 2, one message and
 no report. The message is for the first that applies:
-1. A file has a mistake. Files are taken in the order that they're named.
+1. A file has a mistake, or a named file is empty. Files are taken in the order that they're named.
+   One is empty if it has nothing but spaces, tabs, line ends and a byte-order mark. A comment is
+   enough to make it count, so export a source that has no functions as one comment.
 2. The input defines no function.
 3. The input declares no collector.
 4. A name that's declared `collector` is neither defined nor called by name in any file, as when

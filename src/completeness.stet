@@ -3,6 +3,13 @@ import ./program { Function, Program }
 
 pub data Incomplete { message: Text }
 
+// An exporter that fails on a source leaves such a file.
+pub fn is_empty_file(contents: [u8]) -> Bool {
+  claim result == holds_nothing(contents)
+
+  contents.utf8() is some(text) and text.chars.all(c => c is ' ' | '\t' | '\n' | '\r' | '\u{feff}')
+}
+
 // Fails unless the program defines a function and has its collectors.
 pub fn check(program: Program) {
   claim succeeds == (defines_a_function(program) and has_its_collectors(program))
@@ -44,8 +51,8 @@ fn called_flags(program: Program) -> List<Bool> {
 
 // Whether the bytes are nothing but spaces, tabs, line ends and byte-order marks.
 pub spec fn holds_nothing(contents: [u8]) -> Bool {
-  is_utf8(contents)
-    and every code in utf8_chars(contents) { code is 0x20 | 0x09 | 0x0a | 0x0d | 0xfeff }
+  contents.utf8() is some(text)
+    and every c in text.chars { Int(c) is 0x20 | 0x09 | 0x0a | 0x0d | 0xfeff }
 }
 
 pub spec fn defines_a_function(program: Program) -> Bool {

@@ -40,7 +40,13 @@ fn load(files: [cli.File]) -> Program {
   var loader = Loader.new()
   if files.is_empty() { add_export(edit loader, "<stdin>", io.read_stdin()) }
   for file in files {
-    add_export(edit loader, printf.replace_control_chars(file.text()), io.read(file.path()))
+    name = printf.replace_control_chars(file.text())
+    contents = io.read(file.path())
+    if completeness.is_empty_file(contents) {
+      fail BadInput { message: "{name}: the file is empty" }
+    }
+
+    add_export(edit loader, name, contents)
   }
 
   program = loader.finish()

@@ -160,6 +160,8 @@ test "an empty file among others is refused, before any later mistake" with scen
     expect run_command("strings.ir heap.ir") == refusal("strings.ir: the file is empty")
     expect run_command("strings.ir") == refusal("strings.ir: the file is empty")
     expect run_command("heap.ir blank.ir bad.ir") == refusal("blank.ir: the file is empty")
+    write_file("odd.ir", each("\r", "\u{feff}", "\u{feff}\u{feff}", "\n\u{feff}"))
+    expect run_command("heap.ir odd.ir") == refusal("odd.ir: the file is empty")
     expect run_command("blank.ir gone.ir") == refusal("blank.ir: the file is empty")
     expect run_command("bad.ir blank.ir")
       == refusal("bad.ir:1: `not` doesn't begin any statement or declaration, at column 1")
