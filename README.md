@@ -114,8 +114,11 @@ what it leaves out, such as an object in an `int` or a callee that assigns its c
   only tested.
 
 These are proved of loading:
-- It succeeds only if every named file was read, every line was parsed and accepted, and some
-  function is defined.
+- It succeeds only if every named file was read and isn't empty, and every line was parsed and
+  accepted. The loaded program then defines some function and declares a collector, and each of its
+  collectors is defined or called.
+- It fails only if the input couldn't be read, a file is empty, the loader found a mistake in one, or
+  the loaded program lacks one of those things. What counts as a mistake is only tested.
 - Given what the parser made of a line, the loader keeps just that. A `ptr` becomes a pointer that's
   checked. A statement reads, overwrites, registers and calls just what it names, a jump leads to
   just the blocks that it names, and a declaration applies to just the functions that it names.
@@ -127,8 +130,9 @@ These are only tested:
 |-|-|
 | Which lines the parser accepts, and what it makes of them | Against a separate grammar, on every one-token and one-character change to a set of sample lines (src/grammar.tests) |
 | Which exports are refused, as for a missing label or an undeclared variable | Against a separate statement of the format, on exports with lines added, moved or dropped (src/refusals.tests) |
+| Which message an incomplete export gets, with its name and line, and that a variable or a label doesn't count as a collector | Against a model, on small exports that are often incomplete (src/sketches.tests) |
 | The rest of the report: its wording, warnings and summary, the order within a function, that each hazard comes once, and that paths and chains are the shortest | Against a slow model, on random exports of up to three files that use every kind of line (src/model.tests) |
-| Error messages, exit code 3, large exports and how time grows | By examples, and the scripts in test/ |
+| Other error messages, exit code 3, large exports and how time grows | By examples, and the scripts in test/ |
 
 That a loaded program's indexes are in range is checked at run time. The proofs don't show that a
 check finishes, or rule out a panic, which exits with 101.

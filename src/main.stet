@@ -37,6 +37,17 @@ fn load(files: [cli.File]) -> Program {
     any io.read_stdin returned bytes { add_export(contents: bytes) returned _ }
   }
 
+  // Input that can be read and is well formed is refused only if it's incomplete.
+  claim if fails {
+    io.read failed _
+      or io.read_stdin failed _
+      or Loader.add_file failed _
+      or (any io.read(_) returned bytes { holds_nothing(bytes) })
+      or any Loader.finish returned program {
+        not (defines_a_function(program) and has_its_collectors(program))
+      }
+  }
+
   var loader = Loader.new()
   if files.is_empty() { add_export(edit loader, "<stdin>", io.read_stdin()) }
   for file in files {
