@@ -70,6 +70,26 @@ A VALUE is made of variables, fields such as `a.b.c`, whole numbers and `null`. 
 letters, digits, `_` and `$`, and doesn't begin with a digit. A number is decimal, or hexadecimal
 after `0x`, and has no suffix.
 
+A callee can't assign its caller's variable, so C's `fill(&q, &r)` has to be spelled out. Export it
+as one call, and then an assignment to each variable:
+
+    call fill()
+    q = 1                           # Any value but `null` stands for an object.
+    r = 1
+
+Don't write just `call fill(q, r)`. A local would still hold no object, and its hazards would go
+unreported. Nor `q = call fill()` and then `r = call fill()`, which reports q across a second call
+that isn't there.
+
+That form is for a `fill` that always overwrites both, never reads them, and doesn't collect once it
+has stored one. For any other, or if you can't tell, use this one. It errs toward reporting: if
+`fill` may collect, both have to be registered.
+
+    q = q                           # Keeps the old value in use, and may give q an object.
+    r = r
+    call fill()
+    use q, r
+
 ## Incomplete exports
 
 What an export leaves out can hide a hazard. So these are refused, with exit code 2, one message and

@@ -80,3 +80,20 @@ test "code that can't be reached neither has a hazard nor causes one" {
     "register p; goto b; a:; unregister p; q = p; goto b; b:; call gc(); use p, q; return"
   ) == []
 }
+
+// These are README.md's ways to export `fill(&q, &r)`. A fill that collects is named gc here.
+test "pointers that a callee fills in are checked from then on" {
+  expect hazards_in("ptr r; call fill(); q = 1; r = 1; call gc(); use q, r; return")
+    == ["q [5, 6]", "r [5, 6]"]
+  expect hazards_in("ptr r; call gc(); q = 1; r = 1; use q, r; return") == []
+
+  // It warns against these two.
+  expect hazards_in("ptr r; call fill(q, r); call gc(); use q, r; return") == []
+  expect hazards_in("ptr r; q = call gc(); r = call gc(); use q, r; return") == ["q [3, 4]"]
+}
+
+test "the cautious export of a callee that fills in pointers checks that call too" {
+  expect hazards_in("ptr r; q = q; r = r; call gc(); use q, r; return") == ["q [4, 5]", "r [4, 5]"]
+  expect hazards_in("register q; q = q; call gc(); use q; unregister q; return") == []
+  expect hazards_in("q = q; call fill(); use q; call gc(); return q") == ["q [4, 5]"]
+}
