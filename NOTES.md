@@ -1,23 +1,7 @@
 # Notes
 
 ## Open questions about the spec
-- **What does the team's export look like?** SPEC.md gives no format, so README.md defines one.
-- **Is registering a pointer a use of it?** We say yes. Registering a pointer that has already
-  moved hands the collector a bad address, so it's reported even if an assignment comes next.
-- **Do registrations nest?** We say no, which errs toward reporting: one `unregister` ends the
-  protection, however many `register`s came before it.
-- **Is a variable that holds no object a hazard?** We say no. If it's null or unassigned on every
-  path to a call, the collector has nothing to move.
-- **Can a declaration overrule an exported body?** We say no. `nogc` speaks only for unknown
-  functions, so a wrong one can't hide a collection that the export shows. It gets a warning, which
-  doesn't change the exit code.
-- **Can a callee assign its caller's variable, as `fill(&q)` does in C?** We say no, so the exporter
-  has to write `q = call fill()`. After `call fill(q)`, a local q still holds no object, and its
-  hazards go unreported.
-- **Does `ptr q` in a loop make a new variable each time around?** We say no, which errs toward
-  reporting: q keeps its last value unless the exporter writes `q = null`.
-- **Does a real function have tens of thousands of pointers?** We assume not. Such a function can
-  take minutes (README.md).
+There are none.
 
 ## Rules that must always hold
 1. If some run of a function could use a pointer that the collector has moved, I'm told.
@@ -34,6 +18,18 @@
 9. Input that's well formed, and that rules 6 to 8 don't rule out, is never refused.
 
 ## Other rules
+- The export format is the one in README.md, so a number with a suffix, such as `10u`, is refused.
+- Registering a pointer is a use of it. One that has already moved would hand the collector a bad
+  address, so it's reported even if an assignment comes next.
+- Registrations don't nest: one `unregister` ends the protection, however many `register`s came
+  before it.
+- A variable that's null or unassigned on every path to a call holds no object, and is no hazard.
+- `nogc` can't overrule an exported body. If the body may collect, it gets a warning, which doesn't
+  change the exit code.
+- A callee can't assign its caller's variable. The exporter spells that out, as README.md shows.
+- `ptr q` in a loop doesn't make a new variable: q keeps its last value unless the exporter writes
+  `q = null`.
+- A function with tens of thousands of pointers may take minutes, which is acceptable.
 - There's one hazard for each pointer and call. It shows a nearest use, though there may be others.
 - Hazards come by file name and function, then by pointer as declared, then by line.
 - The chain of calls is the shortest to a collector. Only if there's none is it to an unknown function.
