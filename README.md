@@ -100,9 +100,9 @@ no report. The message is for the first that applies:
 2. The input defines no function.
 3. The input declares no collector.
 4. A name that's declared `collector` is neither defined nor called by name in any file, as when
-   it's misspelled. A call counts even if it can't be reached, but a variable of that name, or a call
-   through one, doesn't. Of several such names, the message gives the first that was read, at its
-   first declaration. A `nogc` name needn't be mentioned again.
+   it's misspelled. A call counts even if it can't be reached, but a variable of that name, or a
+   call through one, doesn't. Of several such names, the message gives the first that was read, at
+   its first declaration. A `nogc` name needn't be mentioned again.
 
 So to check part of an engine, include a file that declares the collector, and one that defines or
 calls it.
@@ -137,8 +137,8 @@ These are proved of loading:
 - It succeeds only if every named file was read and isn't empty, and every line was parsed and
   accepted. The loaded program then defines some function and declares a collector, and each of its
   collectors is defined or called.
-- It fails only if the input couldn't be read, a file is empty, the loader found a mistake in one, or
-  the loaded program lacks one of those things. What counts as a mistake is only tested.
+- It fails only if the input couldn't be read, a file is empty, the loader found a mistake in one,
+  or the loaded program lacks one of those things. What counts as a mistake is only tested.
 - Given what the parser made of a line, the loader keeps just that. A `ptr` becomes a pointer that's
   checked. A statement reads, overwrites, registers and calls just what it names, a jump leads to
   just the blocks that it names, and a declaration applies to just the functions that it names.

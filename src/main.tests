@@ -136,6 +136,17 @@ test "a variable doesn't stand for the collector of that name" with scenarios {
   })
 }
 
+test "the first missing collector that was read is given, at its first declaration" with scenarios {
+  with_tool(() => {
+    write_file("z.ir", expand("collector collect_garbage; collector young, old; collector young"))
+    write_file("a.ir", "collector old, young")
+    expect run_command("z.ir heap.ir a.ir")
+      == refusal("z.ir:2: the collector `young` is neither defined nor called")
+    expect run_command("a.ir heap.ir z.ir")
+      == refusal("a.ir:1: the collector `old` is neither defined nor called")
+  })
+}
+
 test "a collector may be just defined, or just called where no run gets to" with scenarios {
   with_tool(() => {
     write_file("names.ir", expand("collector minor, major; nogc never_mentioned"))
