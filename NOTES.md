@@ -8,14 +8,18 @@ There are none.
 2. A pointer that's overwritten before its next use is never reported.
 3. A registration protects a pointer when it holds on every path to the call, loops included, and
    only then.
-4. A function may collect exactly when its calls can lead to the collector, or to an unknown
-   function that nobody declared safe.
+4. A function may collect exactly when calls that aren't paused can lead from it to the collector,
+   or to an unknown function that nobody declared safe.
 5. The path to the use and the calls to the collector that a report shows are really in my code.
 6. Input that breaks the format or defines no function is refused, and never passes as hazard-free.
 7. A check never passes unless a collector is declared, and every declared collector is defined or
    called.
 8. A check never passes if one of the files that I named is empty.
 9. Input that's well formed, and that rules 6 to 8 don't rule out, is never refused.
+10. A call counts as paused exactly when a pause is in force on every path to it, or it's in a
+    `needs_pause` function.
+11. A check never passes while a `needs_pause` function can be called by name with collection on.
+12. No chain goes through a paused call, and each "not paused" path is really in my code.
 
 ## Other rules
 - The export format is the one in README.md, so a number with a suffix, such as `10u`, is refused.
@@ -31,17 +35,27 @@ There are none.
   `q = null`.
 - A function with tens of thousands of pointers may take minutes, which is acceptable.
 - There's one hazard for each pointer and call. It shows a nearest use, though there may be others.
-- Hazards come by file name and function, then by pointer as declared, then by line.
+- The report goes by file name and function. A function's warning comes first, then its errors by
+  line, and then its hazards, by pointer as declared and then by line.
+- An "unprotected" or "not paused" path has the fewest statements, and one from the entry counts the
+  function's header and each `ptr` parameter too. In a tie, the first `unregister` or `resume` wins,
+  and the entry comes last.
 - The chain of calls is the shortest to a collector. Only if there's none is it to an unknown function.
-  Below the hazard's own call, it shows each function's first call of the next that can run.
-- Code that can't be reached from a function's first block is ignored, calls included.
+  Below the hazard's own call, it shows each function's first call of the next that can run and
+  isn't paused.
+- Code that can't be reached from a function's first block is ignored, calls included. So a `pause`
+  there excuses no `resume`.
+- A `resume` is accepted if even one path gets to it paused. On the others it does nothing.
+- A `needs_pause` function that has a body never counts as one that may collect. So an unpaused call
+  of it is an error, but no hazard.
 - A parameter begins unregistered and holding an object, whatever its caller has registered. A local
   begins with no object. Any assignment but a plain `x = null` may give it one.
 - Passing a pointer to a call isn't a use after that call. The callee has to protect its own copy.
 - Every call is assumed to return.
-- A function may be defined only once, and can't be declared both `collector` and `nogc`.
+- A function may be defined only once, and declared as only one of `collector`, `nogc` and
+  `needs_pause`. A clash is given at the later declaration, with the words in that order.
 - Only the first mistake that's found in the input is reported. A jump to a missing block is found
-  at its function's `}`.
+  at its function's `}`, and after that, the first `resume` that has no pause to end.
 - A file may begin with a byte-order mark, and only a comment may have bytes that aren't UTF-8.
 - In an empty file, a lone CR counts as a line end, and byte-order marks may be anywhere. Any other
   character, even a form feed, means that it isn't empty.
