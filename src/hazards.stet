@@ -4,7 +4,9 @@
 // - It's unprotected, going forward from the entry and each `unregister` as far as a `register`.
 // - It holds an object, going forward from its assignments as far as an assignment of null.
 import ./hazard_rules as rules
-import ./program { Action, Body, Step }
+import ./program {
+  Action, Body, Step, is_past_start, reached_means_past_start, run_shows_it_can_run,
+}
 import ./search { Graph, Path, Query, Route, Routes, Tree }
 
 part proofs/hazards

@@ -2,6 +2,8 @@
 // object pointers are left out.
 import ./search { Graph, Path, Query, Tree }
 
+part proofs/runs
+
 // Has every function that the export defines, declares or calls, in the order that it first does
 // so.
 pub data Program { functions: List<Function> }
