@@ -1,4 +1,6 @@
 // Works out which functions can lead to a collection, and by which calls.
+import ./pause_rules { calls_unpaused }
+import ./pauses
 import ./program { Body, Function, Program }
 import ./search { Graph, Path, Query, Tree }
 
@@ -7,11 +9,9 @@ pub spec fn ends_chain(function: Function) -> Bool {
   function.declared == :collector or (function.body is none and function.declared != :nogc)
 }
 
-// A call that no run gets to doesn't count.
+// A call that's paused, or that no run gets to, doesn't count.
 pub spec fn calls(caller: Function, callee: Int) -> Bool {
-  caller.body is some(body) and any at, step in body.steps {
-    body.can_run(at) and step.action is :call(called, _) and called == callee
-  }
+  caller.body is some(body) and any at in 0..body.steps.size { calls_unpaused(caller, at, callee) }
 }
 
 // Whether each function calls the next, from `first` down to a collector or an unknown function.
@@ -113,10 +113,10 @@ fn callees_of(function: Function) -> List<Size> {
   }
 
   body = function.body else return []
-  runs = body.search_from_entry()
+  unpaused = pauses.search_unpaused(body)
   var callees = List<Size>()
   for at, step in body.steps {
-    if runs.has(at) and step.action is :call(callee, _) { callees.push(callee) }
+    if unpaused.has(at) and step.action is :call(callee, _) { callees.push(callee) }
   }
 
   callees

@@ -9,7 +9,7 @@ const binary_operators: List<Text> = [
 
 const keywords: List<Text> = [
   "collector", "nogc", "function", "ptr", "int", "call", "use", "register", "unregister", "goto",
-  "branch", "to", "return", "null",
+  "branch", "to", "return", "null", "pause", "resume",
 ]
 
 const marks: List<Text> = ["=", ".", ",", ":", "(", ")", "\{", "}", "*", "-", "!"]
@@ -129,6 +129,8 @@ fn statement_of(tokens: [Str]) -> Statement? {
     ["use", ..] if are_names(rest, ",") => Statement { reads: names_in(rest) }
     ["register", name] if is_name(name) => Statement { reads: [name], action: :register(name) }
     ["unregister", name] if is_name(name) => Statement { action: :unregister(name) }
+    ["pause"] => Statement { action: :pause }
+    ["resume"] => Statement { action: :resume }
     ["goto", label] if is_name(label) => Statement { action: :jump([label]) }
     ["return"] => Statement { action: :jump([]) }
     ["return", ..] if is_value(rest) => Statement { reads: names_in(rest), action: :jump([]) }
@@ -182,6 +184,8 @@ const samples = """
   use a, b, c
   register a
   unregister a
+  pause
+  resume
   goto a
   branch a != b to c, d, e
   return

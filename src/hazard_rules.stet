@@ -1,6 +1,7 @@
 // What a hazard is, in terms of the runs of a function. Only claims use these definitions, and
 // they share no code with the checker that they judge.
 import ./collection { caller_leads_to_collection, leads_to_collection }
+import ./pause_rules { runs_unpaused }
 import ./program { Body, Program, Step }
 import ./search { Path, Route }
 
@@ -26,6 +27,7 @@ pub spec fn collecting(program: Program) -> [Bool] {
 pub spec fn is_hazard(body: Body, may_collect: [Bool], pointer: Size, call: Int) -> Bool {
   body.flow.has_node(call)
     and collects(body.steps[call], may_collect)
+    and runs_unpaused(body, call)
     and any run: Path {
       body.is_run(run.nodes, call) and not is_registered(body, pointer, run.nodes)
     }

@@ -3,7 +3,10 @@
 // - The pointer is needed, going backward from its uses as far as whatever overwrites it.
 // - It's unprotected, going forward from the entry and each `unregister` as far as a `register`.
 // - It holds an object, going forward from its assignments as far as an assignment of null.
+// Which calls are paused is the same for every pointer, so that's found just once.
 import ./hazard_rules as rules
+import ./pause_rules { runs_unpaused }
+import ./pauses
 import ./program {
   Action, Body, Step, is_past_start, reached_means_past_start, run_shows_it_can_run,
 }
@@ -16,12 +19,14 @@ pub type Checker {
   pub readonly body: read Body,
   backward: Graph,
   runs: Tree,
+  unpaused: Tree,
   mentions: List<List<Size>>,  // For each pointer, the steps that name it.
   is_jump: List<Bool>,         // Has a flag for each step.
 }
   claim @is_jump == rules.jumps(@body)
   claim is_reversal(@backward, @body.flow)
   claim every at in 0..@body.steps.size { @runs.has(at) == @body.can_run(at) }
+  claim every at in 0..@body.steps.size { @unpaused.has(at) == runs_unpaused(@body, at) }
   claim lists_mentions(@mentions, @body, @body.steps.size)
 
 pub fn Checker.new(body: Body) -> Checker {
@@ -31,6 +36,7 @@ pub fn Checker.new(body: Body) -> Checker {
     body,
     backward: body.flow.reversed(),
     runs: body.search_from_entry(),
+    unpaused: pauses.search_unpaused(body),
     mentions: find_mentions(body),
     is_jump: body.steps.map(step => step.action is :jump),
   }
@@ -119,7 +125,7 @@ fn Checker.search_needed(self, pointer: Size) -> Tree {
   })
 }
 
-// The calls that may collect, and that the pointer's value is still needed after.
+// The unpaused calls that may collect, and that the pointer's value is still needed after.
 fn Checker.calls_held_across(self, needed: Tree, pointer: Size, may_collect: [Bool]) -> List<Size> {
   proved require needed.graph == @backward and asks_needed(needed.query, @body, pointer)
   proved require every at in 0..@body.steps.size {
@@ -133,6 +139,7 @@ fn Checker.calls_held_across(self, needed: Tree, pointer: Size, may_collect: [Bo
   claim every call in 0..@body.steps.size {
     result.has(call)
       == (rules.collects(@body.steps[call], may_collect)
+        and runs_unpaused(@body, call)
         and any path: Path { rules.leads_to_use(@body, pointer, path.nodes, call) })
   }
 
@@ -147,6 +154,7 @@ fn Checker.calls_held_across(self, needed: Tree, pointer: Size, may_collect: [Bo
     .filter(at => {
       @body.steps[at].action is :call(callee, target)
         and may_collect[callee]
+        and @unpaused.has(at)
         and target != pointer
         and @body.flow.successors[at].any(next => needed.has(next))
     })
@@ -216,7 +224,7 @@ fn assigned_by(action: Action) -> Size? {
   match action {
     :assign(pointer) | :assign_null(pointer) => pointer
     :call(_, target) => target
-    :nothing | :jump | :register(_) | :unregister(_) => none
+    :nothing | :jump | :register(_) | :unregister(_) | :pause | :resume => none
   }
 }
 

@@ -81,6 +81,27 @@ test "code that can't be reached neither has a hazard nor causes one" {
   ) == []
 }
 
+test "a paused call is no hazard, but still uses its arguments and overwrites its result" {
+  expect hazards_in("pause; call gc(); resume; return p") == []
+  expect hazards_in("call gc(); pause; call gc(p); resume; return") == ["p [1, 3]"]
+  expect hazards_in("call gc(); pause; p = call gc(); resume; return p") == []
+  expect hazards_in("pause; q = call gc(); resume; call gc(); return q") == ["q [4, 5]"]
+}
+
+test "a pause has to hold on every path, and one resume ends any number" {
+  rest = "a:; pause; goto c; c:; call gc(); return p"
+  expect hazards_in("branch n to a, b; b:; pause; goto c; {rest}") == []
+  expect hazards_in("branch n to a, b; b:; register p; goto c; {rest}") == ["p [9, 10]"]
+  expect hazards_in("pause; goto a; a:; call gc(); use p; resume; goto a") == ["p [4, 5]"]
+  expect hazards_in("pause; pause; resume; call gc(); return p") == ["p [4, 5]"]
+  expect hazards_in("pause; goto b; dead:; resume; goto b; b:; call gc(); return p") == []
+}
+
+test "a pause doesn't change what's registered" {
+  expect hazards_in("pause; register p; resume; call gc(); return p") == []
+  expect hazards_in("register p; pause; unregister p; resume; call gc(); return p") == ["p [5, 6]"]
+}
+
 // These are README.md's ways to export `fill(&q, &r)`. A fill that collects is named gc here.
 test "pointers that a callee fills in are checked from then on" {
   expect hazards_in("ptr r; call fill(); q = 1; r = 1; call gc(); use q, r; return")

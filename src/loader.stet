@@ -246,6 +246,8 @@ fn Draft.action_of(self, statement: Statement, callee: Size?, line: Int) -> Acti
   match statement.action {
     :nothing => :nothing
     :jump(_) => :jump
+    :pause => :pause
+    :resume => :resume
     :assign(name) => :assign(@pointer_named(name, line) else return :nothing)
     :assign_null(name) => :assign_null(@pointer_named(name, line) else return :nothing)
     :register(name) => :register(@root_named(name, line))

@@ -243,3 +243,90 @@ test "the command line has help" with scenarios {
     expect run_command("--quiet").exit_code == 2
   })
 }
+
+test "a constructor that pauses has no hazard, and causes none in its callers" with scenarios {
+  stdout = "0 hazards in 3 functions, of which 1 may collect\n"
+  with_tool(() => {
+    write_file(
+      "pair.ir",
+      expand(
+        "collector gc; nogc make_pair; function alloc() [; top:; call gc(); return 1; ]; "
+          + "function make_pair(ptr a, ptr b, int hook) [; ptr c; top:; pause; c = call alloc(); "
+          + "call *hook(c); call mystery(); call gc(); c.head = a; c.tail = b; resume; return c; "
+          + "]; "
+          + "function user(ptr env) [; ptr r; top:; r = call make_pair(env, env, 0); env.last = r; "
+          + "return; ]"
+      ),
+    )
+    expect run_command("pair.ir") == CommandResult { stdout }
+  })
+}
+
+test "no chain goes through a paused call" with scenarios {
+  stdout = """
+    chain.ir:26: hazard in f: `p` is held across a call to grow
+      unprotected since entry: top
+      used later at line 28: top
+      calls that lead to a collection:
+        chain.ir:26: f calls grow
+        chain.ir:13: grow calls slow
+        chain.ir:4: slow calls gc, the collector
+
+    chain.ir:27: hazard in f: `p` is held across a call to log
+      unprotected since entry: top
+      used later at line 28: top
+      calls that lead to a collection:
+        chain.ir:27: f calls log
+        chain.ir:21: log calls write, which is unknown and assumed to collect
+
+    2 hazards in 4 functions, of which 4 may collect
+
+    """
+  with_tool(() => {
+    write_file(
+      "chain.ir",
+      expand(
+        "collector gc; function slow() [; top:; call gc(); return; ]; "
+          + "function grow() [; top:; pause; call gc(); call slow(); resume; call slow(); return; "
+          + "]; "
+          + "function log() [; top:; pause; call gc(); resume; call write(); return; ]; "
+          + "function f(ptr p) [; top:; call grow(); call log(); return p; ]"
+      ),
+    )
+    expect run_command("chain.ir") == CommandResult { exit_code: 1, stdout }
+  })
+}
+
+test "a pause belongs to its function, and its words are still names" with scenarios {
+  stdout = """
+    <stdin>:9: hazard in helper: `resume` is held across a call to gc
+      unprotected since entry: pause
+      used later at line 10: pause
+      calls that lead to a collection:
+        <stdin>:9: helper calls gc, the collector
+
+    <stdin>:15: hazard in f: `pause` is held across a call to gc
+      unprotected since entry: top
+      used later at line 18: top
+      calls that lead to a collection:
+        <stdin>:15: f calls gc, the collector
+
+    <stdin>:20: hazard in f: `pause` is held across a call to gc
+      unprotected since entry: top
+      used later at line 21: top
+      calls that lead to a collection:
+        <stdin>:20: f calls gc, the collector
+
+    3 hazards in 3 functions, of which 2 may collect
+
+    """
+  input = expand(
+    "collector gc; function off() [; top:; pause; return; ]; "
+      + "function helper(ptr resume) [; pause:; call gc(); return resume; ]; "
+      + "function f(ptr pause) [; top:; call off(); call gc(); pause; pause; "
+      + "pause = call helper(pause); resume; call gc(); return pause; ]"
+  )
+  with_tool(() => {
+    expect run_command("", input: input) == CommandResult { exit_code: 1, stdout }
+  })
+}

@@ -4,11 +4,6 @@ import ./loader { Loader }
 import ./random_exports { Definition, Export, Row, random_export }
 import ./report
 
-fn Definition.next(self, at: Int) -> List<Int> {
-  blocks = @rows[at].jumps_to else return [at + 1]
-  blocks.map(block => @block_starts[block])
-}
-
 // Every (row, is registered, holds an object) that a run can arrive at.
 fn Definition.states(self, pointer: Str) -> List<(Int, Bool, Bool)> {
   var states: List<(Int, Bool, Bool)> = [(0, false, @parameters.has(pointer))], done = 0
@@ -26,7 +21,12 @@ fn Definition.states(self, pointer: Str) -> List<(Int, Bool, Bool)> {
 
 fn Definition.rows_that_run(self) -> List<Int> { @states("").map(state => state.0).sorted() }
 
-fn Definition.callees(self) -> List<Text> { @rows_that_run().filter_map(at => @rows[at].callee) }
+// The rows that some run gets to with collection on.
+fn Definition.unpaused_rows(self) -> List<Int> {
+  @pause_states().filter(state => not state.1).map(state => state.0).sorted()
+}
+
+fn Definition.callees(self) -> List<Text> { @unpaused_rows().filter_map(at => @rows[at].callee) }
 
 // For each function whose calls can lead to one of the ends, the fewest calls that it takes.
 fn Export.distances_to(self, ends: [Text]) -> Map<Text, Int> {
@@ -88,8 +88,8 @@ fn Model.hazards_in(self, function: Definition) -> List<Hazard> {
   var hazards = List<Hazard>()
   for pointer in function.pointers {
     states = function.states(pointer)
-    for call, row in function.rows {
-      callee = row.callee else continue
+    for call in function.unpaused_rows() {
+      callee = function.rows[call].callee else continue
       if states.any(state => state.0 == call and not state.1)
           and states.any(state => state.0 == call and state.2)
           and function.distance_to_use(pointer, call) is not none
@@ -165,7 +165,7 @@ fn describe_call(caller: Definition, call: Row) -> Text {
   "    {caller.file}:{call.line}: {caller.name} calls {call.callee else panic("there's no call")}"
 }
 
-// The lines should be a shortest chain from this function, by the first call of each callee.
+// The lines should be a shortest chain from this function, by each callee's first unpaused call.
 fn Model.expect_chain(self, first: Str, lines: [Str]) {
   distances = if @to_collector.has(first) { @to_collector } else { @to_unknown }
   expect lines.size == distances[first]
@@ -174,8 +174,8 @@ fn Model.expect_chain(self, first: Str, lines: [Str]) {
     caller = @export.definitions.first_where(function => function.name == name)
       else panic("only a defined function makes calls")
     callee = around(line, " calls ").1
-    call = caller.rows_that_run().first_where(at => caller.rows[at].callee == callee)
-      else panic("no such call can run")
+    call = caller.unpaused_rows().first_where(at => caller.rows[at].callee == callee)
+      else panic("no such call can run unpaused")
     expect line == describe_call(caller, caller.rows[call])
     name = callee
   }

@@ -3,28 +3,32 @@ import ./hazard_rules {
   collecting, collects, has_hazard, holds_object, is_hazard, is_hazard_free, is_registered,
   leads_to_use, overwrites,
 }
+import ./pause_rules { is_paused }
 import ./program { Body, Program }
 import ./search { Path }
 
 // What one pointer variable holds. `moved` has the call during which its object first moved.
 pub spec type Value = no_object | valid | moved(Int)
 
-pub spec data Variable { value: Value, is_root: Bool }
+// One pointer variable, and whether collection is switched off.
+pub spec data State { value: Value, is_root: Bool, is_paused: Bool }
 
 // Plays a run, with a collector that moves every object whenever it can and updates only the roots.
-pub spec fn after_run(body: Body, may_collect: [Bool], pointer: Size, run: [Int]) -> Variable {
-  last = run.last() else return Variable { value: :no_object, is_root: false }
+pub spec fn after_run(body: Body, may_collect: [Bool], pointer: Size, run: [Int]) -> State {
+  last = run.last() else return State { value: :no_object, is_root: false, is_paused: false }
   before = after_run(body, may_collect, pointer, run[..run.size - 1])
   step = body.steps.get(last) else return before
   match step.action {
-    :assign(target) if target == pointer => Variable { ..before, value: :valid }
-    :assign_null(target) if target == pointer => Variable { ..before, value: :no_object }
-    :register(target) if target == pointer => Variable { ..before, is_root: true }
-    :unregister(target) if target == pointer => Variable { ..before, is_root: false }
-    :call(_, target) if target == pointer => Variable { ..before, value: :valid }
+    :assign(target) if target == pointer => State { ..before, value: :valid }
+    :assign_null(target) if target == pointer => State { ..before, value: :no_object }
+    :register(target) if target == pointer => State { ..before, is_root: true }
+    :unregister(target) if target == pointer => State { ..before, is_root: false }
+    :pause => State { ..before, is_paused: true }
+    :resume => State { ..before, is_paused: false }
+    :call(_, target) if target == pointer => State { ..before, value: :valid }
     :call(callee, _) if may_collect.get(callee) == true => {
-      if before.value is :valid and not before.is_root {
-        Variable { ..before, value: :moved(last) }
+      if before.value is :valid and not before.is_root and not before.is_paused {
+        State { ..before, value: :moved(last) }
       } else {
         before
       }
@@ -103,6 +107,7 @@ pub proof fn no_use_of_a_moved_pointer_is_missed(
 proof fn agrees_with_rules(body: Body, may_collect: [Bool], pointer: Size, run: [Int]) {
   require every at in run { body.flow.has_node(at) }
   claim after_run(body, may_collect, pointer, run).is_root == is_registered(body, pointer, run)
+  claim after_run(body, may_collect, pointer, run).is_paused == is_paused(body, run)
   claim (after_run(body, may_collect, pointer, run).value is not :no_object)
     == holds_object(body, pointer, run)
   decreases run.size

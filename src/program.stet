@@ -47,6 +47,8 @@ pub type Action =
   | assign_null(Size)
   | register(Size)
   | unregister(Size)
+  | pause
+  | resume
   | call(callee: Size, target: Size?)  // The target is assigned once the callee has returned.
 
 // Whether these steps, in this order, are a run of the function as far as `end`.

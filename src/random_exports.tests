@@ -12,6 +12,8 @@ pub data Row {
   is_null: Bool = false,
   registers: Text? = none,
   unregisters: Text? = none,
+  pauses: Bool = false,
+  resumes: Bool = false,
   jumps_to: List<Int>? = none,
 }
 
@@ -24,6 +26,24 @@ pub data Definition {
   pointers: List<Text>,
   rows: List<Row>,
   block_starts: List<Int>,
+}
+
+pub fn Definition.next(self, at: Int) -> List<Int> {
+  blocks = @rows[at].jumps_to else return [at + 1]
+  blocks.map(block => @block_starts[block])
+}
+
+// Every (row, is paused) that a run can arrive at.
+pub fn Definition.pause_states(self) -> List<(Int, Bool)> {
+  var states: List<(Int, Bool)> = [(0, false)], done = 0
+  while done < states.size {
+    (at, was_paused) = states[done]
+    is_paused = @rows[at].pauses or (was_paused and not @rows[at].resumes)
+    for next in @next(at) { states.push_unique((next, is_paused)) }
+    done += 1
+  }
+
+  states
 }
 
 pub data File { name: Text, lines: List<Text> = [], line_ending: Text }
@@ -39,11 +59,11 @@ pub data Export {
 }
 
 // Any of these may be defined, declared, both or neither.
-const functions: List<Text> = ["f", "F", "f1", "g", "gc", "strlen", "p", "use"]
+const functions: List<Text> = ["f", "F", "f1", "g", "gc", "strlen", "p", "use", "resume"]
 
 // Some of these are keywords, labels or functions too.
 const variables: List<Text> = [
-  "p", "q", "p1", "_r", "$s", "nullable", "ptr", "call", "to", "b0", "gc",
+  "p", "q", "p1", "_r", "$s", "pause", "nullable", "ptr", "call", "to", "b0", "gc",
 ]
 
 const operators: List<Text> = [
@@ -53,7 +73,12 @@ const operators: List<Text> = [
 pub fn pick(edit rng: Rng, choices: [Text]) -> Text { choices[rng.below(choices.size)] }
 
 // What a statement may name.
-data Scope { variables: List<Text> = [], pointers: List<Text> = [], block_count: Int }
+data Scope {
+  variables: List<Text> = [],
+  pointers: List<Text> = [],
+  block_count: Int,
+  may_pause: Bool,
+}
 
 // Adds the value's variables to `reads`.
 fn random_value(edit rng: Rng, scope: Scope, edit reads: List<Text>) -> Text {
@@ -85,7 +110,13 @@ fn random_call(edit rng: Rng, scope: Scope) -> Row {
   Row { text: "call {callee}({arguments.join(", ")})", reads, callee }
 }
 
+const pause_row = Row { text: "pause", pauses: true }
+
 fn random_statement(edit rng: Rng, scope: Scope) -> Row {
+  if scope.may_pause and rng.below(3) == 0 {
+    return if rng.below(2) == 0 { pause_row } else { Row { text: "resume", resumes: true } }
+  }
+
   if scope.variables.is_empty() { return random_call(edit rng, scope) }
   name = pick(edit rng, scope.variables)
   is_pointer = scope.pointers.has(name)
@@ -145,7 +176,8 @@ fn Scope.declare(edit self, kind: Str, count: Int) -> List<Text> {
 
 fn add_definition(edit file: File, edit rng: Rng, name: Str) -> Definition {
   edit lines = file.lines
-  var scope = Scope { block_count: 1 + rng.below(6) }, header = List<Text>()
+  var scope = Scope { block_count: 1 + rng.below(6), may_pause: rng.below(2) == 0 }
+  var header = List<Text>()
   for _ in 0..rng.below(5) {
     kind = pick(edit rng, ["ptr", "ptr", "int"])
     header.push("{kind} {scope.declare(kind, 1)[0]}")
@@ -166,7 +198,7 @@ fn add_definition(edit file: File, edit rng: Rng, name: Str) -> Definition {
   }
 
   _ = add_line(edit lines, edit rng, "}")
-  Definition {
+  var definition = Definition {
     name,
     file: file.name,
     line,
@@ -175,6 +207,17 @@ fn add_definition(edit file: File, edit rng: Rng, name: Str) -> Definition {
     rows,
     block_starts,
   }
+
+  // A `resume` that runs but never ends a pause would be refused, so it becomes a `pause`.
+  states = definition.pause_states()
+  for at, edit row in definition.rows {
+    if row.resumes and states.has((at, false)) and not states.has((at, true)) {
+      row = Row { ..pause_row, line: row.line, block: row.block }
+      lines[row.line - 1] = row.text
+    }
+  }
+
+  definition
 }
 
 // Declares some locals, one time in `odds`.

@@ -24,7 +24,7 @@ fn variables_in(lines: [Line]) -> List<Variable> {
 fn fits(statement: Statement, declared: [Variable], labels: [Str]) -> Bool {
   names = declared.map(variable => variable.name)
   statement.reads.all(name => names.has(name)) and match statement.action {
-    :nothing => true
+    :nothing | :pause | :resume => true
     :assign(name) | :assign_null(name) => names.has(name)
     :register(name) | :unregister(name) => declared.has(Variable { kind: :ptr, name })
     :jump(targets) => targets.all(target => labels.has(target))

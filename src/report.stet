@@ -2,6 +2,8 @@
 import ./collection { Collection, leads_to_collection }
 import ./hazard_rules as rules
 import ./hazards { Checker, Hazards }
+import ./pause_rules { calls_unpaused }
+import ./pauses
 import ./program { Body, Function, Program }
 import ./search { Route }
 
@@ -209,7 +211,7 @@ fn describe_route(body: Body, route: Route) -> Text {
 // What it takes to show the calls that lead to a collection.
 type Chains { program: read Program, collection: read Collection, call_lines: Map<(Int, Int), Int> }
 
-// For each caller and callee, the line of the first such call that can run.
+// For each caller and callee, the line of the first such call that can run and isn't paused.
 fn first_call_lines(program: Program) -> Map<(Int, Int), Int> {
   claim every (caller, callee), line in result {
     0 <= caller < program.functions.size and is_first_call(program.functions[caller], callee, line)
@@ -218,15 +220,16 @@ fn first_call_lines(program: Program) -> Map<(Int, Int), Int> {
   var lines = Map<(Int, Int), Int>()
   for caller, function in program.functions {
     body = function.body else continue
-    runs = body.search_from_entry()
+    unpaused = pauses.search_unpaused(body)
     for at, step in body.steps {
       invariant every earlier in 0..at {
-        if body.can_run(earlier) and body.steps[earlier].action is :call(callee, _) {
+        if body.steps[earlier].action is :call(callee, _)
+            and calls_unpaused(function, earlier, callee) {
           lines.has((caller, callee))
         }
       }
 
-      if runs.has(at) and step.action is :call(callee, _) and not lines.has((caller, callee)) {
+      if unpaused.has(at) and step.action is :call(callee, _) and not lines.has((caller, callee)) {
         lines[(caller, callee)] = step.line
       }
     }
@@ -238,16 +241,9 @@ fn first_call_lines(program: Program) -> Map<(Int, Int), Int> {
 spec fn is_first_call(caller: Function, callee: Int, line: Int) -> Bool {
   caller.body is some(body) and any at, step in body.steps {
     step.line == line
-      and can_call(body, at, callee)
-      and every earlier in 0..at { not can_call(body, earlier, callee) }
+      and calls_unpaused(caller, at, callee)
+      and every earlier in 0..at { not calls_unpaused(caller, earlier, callee) }
   }
-}
-
-spec fn can_call(body: Body, at: Int, callee: Int) -> Bool {
-  body.steps.get(at) is some(step)
-    and step.action is :call(called, _)
-    and called == callee
-    and body.can_run(at)
 }
 
 // Lists a call of a function that may collect, and the calls that lead on from there.

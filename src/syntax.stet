@@ -28,6 +28,8 @@ pub type Action =
   | assign_null(Str)
   | register(Str)
   | unregister(Str)
+  | pause
+  | resume
   | jump(labels: List<Str>)  // A return is a jump to no label.
 
 const word_bytes = ascii_set_where(c => c is 'a'..='z' | 'A'..='Z' | '0'..='9' | '_' | '$')
@@ -74,6 +76,8 @@ fn read_line(edit scanner: Scanner) -> Line {
       :statement(Statement { reads: [name], action: :register(name) })
     }
     "unregister" => :statement(Statement { action: :unregister(read_name(edit scanner)) })
+    "pause" => :statement(Statement { action: :pause })
+    "resume" => :statement(Statement { action: :resume })
     "goto" => :statement(Statement { action: :jump([read_name(edit scanner)]) })
     "branch" => :statement(read_branch(edit scanner))
     "return" => {

@@ -47,11 +47,19 @@ test "uses, registrations and jumps" {
   expect statement("return a") == Statement { reads: ["a"], action: :jump([]) }
 }
 
+test "pause and resume stand alone" {
+  expect statement("pause") == Statement { action: :pause }
+  expect statement("resume # collection") == Statement { action: :resume }
+  expect problem("pause a") == "7: expected the end of the line"
+}
+
 test "a keyword can be a name" {
   expect statement("ptr = call * use # (no call)")
     == Statement { reads: ["call", "use"], action: :assign("ptr") }
   expect statement("branch to to to") == Statement { reads: ["to"], action: :jump(["to"]) }
   expect parse("return:") == :label("return")
+  expect parse("pause:") == :label("pause")
+  expect statement("resume = pause") == Statement { reads: ["pause"], action: :assign("resume") }
 }
 
 test "a bad line is refused with its column" {

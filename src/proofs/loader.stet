@@ -78,16 +78,20 @@ spec fn Draft.ends_with(self, statement: Statement, line: Int, functions: [Funct
   step.line == line and calls_it and jumps_there and stands_for(step, statement, @pointers)
 }
 
-// Whether the step does to each pointer just what the statement does to the variable of that name.
+// Whether the step jumps, pauses and resumes just as the statement does, and does to each pointer
+// just what the statement does to the variable of that name.
 spec fn stands_for(step: Step, statement: Statement, pointers: [Text]) -> Bool {
-  (step.action is :jump) == (statement.action is :jump(_)) and every pointer, name in pointers {
-    step.reads.has(pointer) == statement.reads.has(name)
-      and overwrites(step, pointer)
-        == (statement.action == :assign(name) or statement.action == :assign_null(name))
-      and (step.action == :assign_null(pointer)) == (statement.action == :assign_null(name))
-      and (step.action == :register(pointer)) == (statement.action == :register(name))
-      and (step.action == :unregister(pointer)) == (statement.action == :unregister(name))
-  }
+  (step.action is :jump) == (statement.action is :jump(_))
+    and (step.action is :pause) == (statement.action is :pause)
+    and (step.action is :resume) == (statement.action is :resume)
+    and every pointer, name in pointers {
+      step.reads.has(pointer) == statement.reads.has(name)
+        and overwrites(step, pointer)
+          == (statement.action == :assign(name) or statement.action == :assign_null(name))
+        and (step.action == :assign_null(pointer)) == (statement.action == :assign_null(name))
+        and (step.action == :register(pointer)) == (statement.action == :register(name))
+        and (step.action == :unregister(pointer)) == (statement.action == :unregister(name))
+    }
 }
 
 spec fn Draft.is_finished_as(self, body: Body) -> Bool {

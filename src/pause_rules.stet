@@ -1,0 +1,29 @@
+// What a pause means, in terms of the runs of a function. Only claims use these definitions, and
+// they share no code with the searches that they judge.
+import ./program { Body, Function }
+import ./search { Path }
+
+// Whether these steps have passed a `pause`, and no `resume` since.
+pub spec fn is_paused(body: Body, run: [Int]) -> Bool {
+  last = run.last() else return false
+  step = body.steps.get(last) else return false
+  if step.action is :pause { return true }
+  if step.action is :resume { return false }
+  is_paused(body, run[..run.size - 1])
+}
+
+// Whether some run takes this step, and then has no pause in force.
+pub spec fn runs_unpaused(body: Body, at: Int) -> Bool {
+  any run: Path {
+    body.is_run(run.nodes, at) and not is_paused(body, run.nodes)
+  }
+}
+
+// Whether this step of the caller is a call of the callee that can run, and isn't paused.
+pub spec fn calls_unpaused(caller: Function, at: Int, callee: Int) -> Bool {
+  caller.body is some(body)
+    and body.steps.get(at) is some(step)
+    and step.action is :call(called, _)
+    and called == callee
+    and runs_unpaused(body, at)
+}
