@@ -1,5 +1,6 @@
 // Puts the lines of one or more exports together as a Program, and refuses any that don't add up.
 import ./hazard_rules { overwrites }
+import ./pauses
 import ./program { Action, Body, Declaration, Function, Place, Program, Step }
 import ./search { Graph }
 import ./syntax { Line, Statement, Variable }
@@ -289,13 +290,19 @@ fn Draft.finish(self, line: Int) -> Body {
     }
   }
 
-  Body {
+  body = Body {
     file: @file,
     pointers: @pointers,
     labels: @block_starts.keys(),
     steps: @steps,
     flow: Graph { successors },
   }
+
+  if pauses.stray_resumes(body).first() is some(at) {
+    fail Problem { line: body.steps[at].line, message: "there's no pause to resume" }
+  }
+
+  body
 }
 
 fn Draft.start_of(self, label: Str, line: Int) -> Size {

@@ -59,6 +59,23 @@ test "a block begins with a label and ends with a jump" {
   expect problem_inside("branch n to top, tip") == "3: there's no block `tip`"
 }
 
+test "a resume that can run needs a pause on some path to it" {
+  stray = "there's no pause to resume"
+  expect problem_inside("resume; resume; pause; return") == "3: {stray}"
+  expect problem_inside("pause; pause; resume; resume; return") == "6: {stray}"
+  expect problem_inside("goto b; dead:; pause; goto b; b:; resume; return") == "8: {stray}"
+  expect problem_inside("goto b; a:; resume; return; b:; resume; goto a") == "5: {stray}"
+  expect problem_inside("resume; pause; goto top") == "accepted"
+  expect problem_inside("branch n to a, b; a:; pause; goto b; b:; resume; return") == "accepted"
+  expect problem_inside("pause; return; dead:; resume; return") == "accepted"
+}
+
+test "a resume with no pause is found at the function's end, after a missing block" {
+  expect problem_inside("resume; goto tip") == "4: there's no block `tip`"
+  expect problem_inside("resume; use b; return") == "4: `b` hasn't been declared `ptr` or `int`"
+  expect problem_inside("resume; return; ]; return") == "3: there's no pause to resume"
+}
+
 test "a variable is declared once, before it's used" {
   expect problem_inside(each("use b", "b = a", "b = null", "b = call g()", "unregister b"))
     == "3: `b` hasn't been declared `ptr` or `int`"

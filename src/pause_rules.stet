@@ -19,6 +19,21 @@ pub spec fn runs_unpaused(body: Body, at: Int) -> Bool {
   }
 }
 
+// Whether some run takes this step, and then has a pause in force.
+pub spec fn runs_paused(body: Body, at: Int) -> Bool {
+  any run: Path { body.is_run(run.nodes, at) and is_paused(body, run.nodes) }
+}
+
+// Whether this step is a `resume` that can run, but never has a pause to end.
+pub spec fn is_stray_resume(body: Body, at: Int) -> Bool {
+  body.steps.get(at) is some(step)
+    and step.action is :resume
+    and body.can_run(at)
+    and every from in 0..body.steps.size {
+      not (body.flow.has_edge(from, at) and runs_paused(body, from))
+    }
+}
+
 // Whether this step of the caller is a call of the callee that can run, and isn't paused.
 pub spec fn calls_unpaused(caller: Function, at: Int, callee: Int) -> Bool {
   caller.body is some(body)

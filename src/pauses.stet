@@ -12,6 +12,25 @@ pub fn search_unpaused(body: Body) -> Tree {
   body.flow.search(Query { starts, barriers: steps_that(body, :pause) })
 }
 
+// Goes forward from each `pause`, as far as a `resume`.
+fn search_paused(body: Body) -> Tree {
+  claim every at in 0..body.steps.size { result.has(at) == rules.runs_paused(body, at) }
+
+  starts = that_can_run(body, steps_that(body, :pause))
+  body.flow.search(Query { starts, barriers: steps_that(body, :resume) })
+}
+
+// The `resume` steps that can run but never have a pause to end, in order.
+pub fn stray_resumes(body: Body) -> List<Size> {
+  claim every at: Size { result.has(at) == rules.is_stray_resume(body, at) }
+
+  resumes = that_can_run(body, steps_that(body, :resume))
+  if resumes.is_empty() { return [] }
+  paused = search_paused(body)
+  backward = body.flow.reversed()
+  resumes.filter(at => not backward.successors[at].any(from => paused.has(from)))
+}
+
 fn steps_that(body: Body, action: Action) -> List<Size> {
   var steps = List<Size>()
   for at, step in body.steps {

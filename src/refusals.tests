@@ -4,7 +4,7 @@ import random
 import ./grammar { meaning_of }
 import ./loader { Loader }
 import ./random_exports { random_export }
-import ./syntax { Line, Statement, Variable }
+import ./syntax { Action, Line, Statement, Variable }
 
 fn are_distinct(names: [Str]) -> Bool { names.all(name => names.count(each => each == name) == 1) }
 
@@ -31,6 +31,27 @@ fn fits(statement: Statement, declared: [Variable], labels: [Str]) -> Bool {
   }
 }
 
+// Whether each `resume` that a run gets to is one that some run gets to paused.
+fn resumes_have_pauses(code: [Line]) -> Bool {
+  var states: List<(Int, Bool)> = [(0, false)], resumes = List<Int>(), done = 0
+  while done < states.size {
+    (at, is_paused) = states[done]
+    action: Action = if code[at] is :statement(statement) { statement.action } else { :nothing }
+    if action is :resume { resumes.push(at) }
+    if action is :jump(targets) {
+      for next, line in code {
+        if line is :label(label) and targets.has(label) { states.push_unique((next, is_paused)) }
+      }
+    } else {
+      states.push_unique((at + 1, action is :pause or (is_paused and action is not :resume)))
+    }
+
+    done += 1
+  }
+
+  resumes.all(at => states.has((at, true)))
+}
+
 // The lines go from a header up to its `}`.
 fn is_function(lines: [Line]) -> Bool {
   if lines is not [:function(_, _), ..] { return false }
@@ -45,6 +66,7 @@ fn is_function(lines: [Line]) -> Bool {
     and every at, line in lines {
       if line is :statement(statement) { fits(statement, variables_in(lines[..at]), labels) }
     }
+    and resumes_have_pauses(code)
 }
 
 fn is_file(lines: [Line]) -> Bool {
@@ -108,6 +130,8 @@ const strays = """
   register n
   unregister n
   unregister z
+  pause
+  resume
   goto z
   branch p to b0, b1, z
   return
@@ -128,6 +152,8 @@ const sample = """
   collector gc
   function h() \{
   b0:
+  pause
+  resume
   return
   }
   """
@@ -159,7 +185,7 @@ test "a sample with one line wrong is refused just when it breaks the format" {
 test "a function can't go on in the next file" {
   lines = sample.lines().map(line => copy line)
   cuts = List.filled_by(lines.size + 1, at => at)
-  expect cuts.filter(at => is_loaded([copy lines[..at], copy lines[at..]])) == [0, 1, 9, 10, 14]
+  expect cuts.filter(at => is_loaded([copy lines[..at], copy lines[at..]])) == [0, 1, 9, 10, 16]
 }
 
 test "a damaged random export is refused just when it breaks the format" (seed: u64) {
