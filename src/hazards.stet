@@ -6,7 +6,7 @@
 // Which calls are paused is the same for every pointer, so that's found just once.
 import ./hazard_rules as rules
 import ./pause_rules { runs_unpaused }
-import ./pauses
+import ./pauses { Pauses }
 import ./program {
   Action, Body, Step, is_past_start, reached_means_past_start, run_shows_it_can_run,
 }
@@ -17,16 +17,16 @@ part proofs/hazards
 // What the searches for all of a function's pointers share.
 pub type Checker {
   pub readonly body: read Body,
+  pub readonly pauses: Pauses,
   backward: Graph,
   runs: Tree,
-  unpaused: Tree,
   mentions: List<List<Size>>,  // For each pointer, the steps that name it.
   is_jump: List<Bool>,         // Has a flag for each step.
 }
   claim @is_jump == rules.jumps(@body)
   claim is_reversal(@backward, @body.flow)
   claim every at in 0..@body.steps.size { @runs.has(at) == @body.can_run(at) }
-  claim every at in 0..@body.steps.size { @unpaused.has(at) == runs_unpaused(@body, at) }
+  claim @pauses.body == @body
   claim lists_mentions(@mentions, @body, @body.steps.size)
 
 pub fn Checker.new(body: Body) -> Checker {
@@ -34,9 +34,9 @@ pub fn Checker.new(body: Body) -> Checker {
 
   Checker {
     body,
+    pauses: Pauses.of(body),
     backward: body.flow.reversed(),
     runs: body.search_from_entry(),
-    unpaused: pauses.search_unpaused(body),
     mentions: find_mentions(body),
     is_jump: body.steps.map(step => step.action is :jump),
   }
@@ -154,7 +154,7 @@ fn Checker.calls_held_across(self, needed: Tree, pointer: Size, may_collect: [Bo
     .filter(at => {
       @body.steps[at].action is :call(callee, target)
         and may_collect[callee]
-        and @unpaused.has(at)
+        and @pauses.can_be_unpaused(at)
         and target != pointer
         and @body.flow.successors[at].any(next => needed.has(next))
     })

@@ -330,3 +330,37 @@ test "a pause belongs to its function, and its words are still names" with scena
     expect run_command("", input: input) == CommandResult { exit_code: 1, stdout }
   })
 }
+
+test "a hazard that some path gets to paused shows the path that doesn't" with scenarios {
+  stdout = """
+    paths.ir:12: hazard in either: `p` is held across a call to gc
+      unprotected since entry: top -> off -> fill
+      not paused since entry: top -> root -> fill
+      used later at line 14: fill
+      calls that lead to a collection:
+        paths.ir:12: either calls gc, the collector
+
+    paths.ir:21: hazard in again: `p` is held across a call to gc
+      unprotected since entry: top -> body
+      not paused since line 25: more -> body
+      used later at line 22: body
+      calls that lead to a collection:
+        paths.ir:21: again calls gc, the collector
+
+    2 hazards in 2 functions, of which 2 may collect
+
+    """
+  with_tool(() => {
+    write_file(
+      "paths.ir",
+      expand(
+        "collector gc; function either(ptr p, int n) [; top:; branch n to off, root; off:; "
+          + "pause; goto fill; root:; register p; goto fill; fill:; call gc(); resume; return p; "
+          + "]; "
+          + "function again(ptr p, int n) [; top:; pause; goto body; body:; call gc(); use p; "
+          + "branch n to more, done; more:; resume; goto body; done:; return; ]"
+      ),
+    )
+    expect run_command("paths.ir") == CommandResult { exit_code: 1, stdout }
+  })
+}

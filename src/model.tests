@@ -161,6 +161,16 @@ fn Definition.expect_unprotected(self, hazard: Hazard, line: Str) {
   expect distances[hazard.call] == path.size - 1
 }
 
+fn Definition.expect_unpaused(self, call: Int, line: Str) {
+  (since, labels) = around(after(line, "  not paused since "), ": ")
+  first = if since == "entry" { 0 } else { @row_at(after(since, "line ")) }
+  expect since == "entry" or @rows[first].resumes
+  expect @rows_that_run().has(first)
+  path = @rows_along(labels, first, call)
+  expect path.all(at => not @rows[at].pauses)
+  expect @distances_from(first, row => row.pauses)[call] == path.size - 1
+}
+
 fn describe_call(caller: Definition, call: Row) -> Text {
   "    {caller.file}:{call.line}: {caller.name} calls {call.callee else panic("there's no call")}"
 }
@@ -212,8 +222,11 @@ fn Model.expect_hazard(self, function: Definition, hazard: Hazard, lines: [Str])
     == "{function.file}:{call.line}: hazard in {function.name}: "
       + "`{hazard.pointer}` is held across a call to {hazard.callee}"
   function.expect_unprotected(hazard, lines[1])
-  function.expect_use(hazard, lines[2])
-  calls = @calls_in(hazard.callee, lines[3..])
+  is_ever_paused = function.pause_states().has((hazard.call, true))
+  if is_ever_paused { function.expect_unpaused(hazard.call, lines[2]) }
+  rest = lines[(if is_ever_paused { 3 } else { 2 })..]
+  function.expect_use(hazard, rest[0])
+  calls = @calls_in(hazard.callee, rest[1..])
   expect calls[0] == describe_call(function, call)
   @expect_chain(hazard.callee, calls[1..])
 }
@@ -258,6 +271,14 @@ test "random exports lead to every kind of report" {
   expect reports.count(text => not text.contains("hazard in")) >= 10
   expect reports.count(text => text.count(": hazard in ") > 3) >= 10
   expect reports.count(text => text.count("\na.ir:") > 0 and text.count("\nb.ir:") > 0) >= 10
-  phrases: List<Text> = ["warning:", "since line", "call to *", "the collector", "is unknown"]
+  phrases: List<Text> = [
+    "warning:",
+    "since line",
+    "call to *",
+    "the collector",
+    "is unknown",
+    "not paused since entry",
+    "not paused since line",
+  ]
   expect phrases.filter(phrase => reports.count(text => text.contains(phrase)) < 10) == []
 }

@@ -1,7 +1,8 @@
 // What a pause means, in terms of the runs of a function. Only claims use these definitions, and
 // they share no code with the searches that they judge.
+import ./hazard_rules { jumps }
 import ./program { Body, Function }
-import ./search { Path }
+import ./search { Path, Route }
 
 // Whether these steps have passed a `pause`, and no `resume` since.
 pub spec fn is_paused(body: Body, run: [Int]) -> Bool {
@@ -41,4 +42,20 @@ pub spec fn calls_unpaused(caller: Function, at: Int, callee: Int) -> Bool {
     and step.action is :call(called, _)
     and called == callee
     and runs_unpaused(body, at)
+}
+
+// Whether this path goes to the call from the entry, or from a `resume` that can run, without
+// passing a `pause`.
+pub spec fn leaves_unpaused(body: Body, path: [Int], call: Int) -> Bool {
+  body.flow.has_path(path)
+    and (path[0] == 0 or (body.steps[path[0]].action is :resume and body.can_run(path[0])))
+    and path[path.size - 1] == call
+    and every at in path { body.steps[at].action is not :pause }
+}
+
+// Whether the route has the ends and the jumps of an unpaused path to the call.
+pub spec fn is_unpaused_route(body: Body, route: Route, call: Int) -> Bool {
+  any path: Path {
+    leaves_unpaused(body, path.nodes, call) and route.sums_up(path.nodes, jumps(body))
+  }
 }

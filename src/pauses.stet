@@ -1,10 +1,51 @@
 // Finds where collection is switched off in one function.
+import ./hazard_rules { jumps }
 import ./pause_rules as rules
 import ./program { Action, Body }
-import ./search { Query, Tree }
+import ./search { Query, Route, Routes, Tree }
+
+// The steps that runs get to with a pause in force, and without one. A step may be in both.
+pub type Pauses { pub readonly body: read Body, paused: Tree, unpaused: Routes }
+  claim every at in 0..@body.steps.size {
+    @paused.has(at) == rules.runs_paused(@body, at)
+      and @unpaused.tree.has(at) == rules.runs_unpaused(@body, at)
+  }
+
+  claim @unpaused.tree.graph == @body.flow and asks_unpaused(@unpaused.tree.query, @body)
+  claim @unpaused.is_landmark == jumps(@body)
+
+pub fn Pauses.of(body: Body) -> Pauses {
+  claim result.body == body
+
+  is_jump = body.steps.map(step => step.action is :jump)
+  Pauses { body, paused: search_paused(body), unpaused: Routes.new(search_unpaused(body), is_jump) }
+}
+
+pub fn Pauses.can_be_paused(self, at: Size) -> Bool {
+  proved require at < @body.steps.size
+  claim result == rules.runs_paused(@body, at)
+
+  @paused.has(at)
+}
+
+pub fn Pauses.can_be_unpaused(self, at: Size) -> Bool {
+  proved require at < @body.steps.size
+  claim result == rules.runs_unpaused(@body, at)
+
+  @unpaused.tree.has(at)
+}
+
+// Sums up a shortest path to the call from where collection is on. Its landmarks are its jumps.
+pub fn Pauses.unpaused_route(self, call: Size) -> Route {
+  proved require call < @body.steps.size and rules.runs_unpaused(@body, call)
+  claim rules.is_unpaused_route(@body, result, call)
+
+  @unpaused.to(call)
+}
 
 // Goes forward from the entry and each `resume`, as far as a `pause`.
 pub fn search_unpaused(body: Body) -> Tree {
+  claim result.graph == body.flow and asks_unpaused(result.query, body)
   claim every at in 0..body.steps.size { result.has(at) == rules.runs_unpaused(body, at) }
 
   var starts = that_can_run(body, steps_that(body, :resume))
@@ -44,4 +85,11 @@ fn that_can_run(body: Body, steps: [Size]) -> List<Size> {
   if steps.is_empty() { return [] }  // Most functions never pause, and needn't pay for a search.
   runs = body.search_from_entry()
   steps.filter(at => runs.has(at))
+}
+
+spec fn asks_unpaused(query: Query, body: Body) -> Bool {
+  every at, step in body.steps {
+    query.is_start(at) == (at == 0 or (body.can_run(at) and step.action is :resume))
+      and query.is_barrier(at) == (step.action is :pause)
+  }
 }

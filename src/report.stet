@@ -2,8 +2,8 @@
 import ./collection { Collection, leads_to_collection }
 import ./hazard_rules as rules
 import ./hazards { Checker, Hazards }
-import ./pause_rules { calls_unpaused }
-import ./pauses
+import ./pause_rules { calls_unpaused, runs_unpaused }
+import ./pauses { Pauses, search_unpaused }
 import ./program { Body, Function, Program }
 import ./search { Route }
 
@@ -112,7 +112,7 @@ fn write_hazards_in<E>(chains: Chains, id: Size, write: fn(Str) fails E) -> Size
 
       invariant every i in 0..done { is_written(chains.program, id, pointer, found.calls[i]) }
 
-      write_hazard(chains, id, found, call, write)
+      write_hazard(chains, id, found, checker.pauses, call, write)
       hazard_count += 1
     }
   }
@@ -120,14 +120,22 @@ fn write_hazards_in<E>(chains: Chains, id: Size, write: fn(Str) fails E) -> Size
   hazard_count
 }
 
-fn write_hazard<E>(chains: Chains, id: Size, found: Hazards, call: Size, write: fn(Str) fails E) {
+fn write_hazard<E>(
+  chains: Chains,
+  id: Size,
+  found: Hazards,
+  pauses: Pauses,
+  call: Size,
+  write: fn(Str) fails E,
+) {
   proved require found.calls.has(call)
+  proved require pauses.body == found.body and runs_unpaused(found.body, call)
   proved require id < chains.program.functions.size
     and chains.program.functions[id].body is some(body)
     and body == found.body
   claim if succeeds { is_written(chains.program, id, found.pointer, call) }
 
-  put(describe_hazard(chains, chains.program.functions[id], found, call), write)
+  put(describe_hazard(chains, chains.program.functions[id], found, pauses, call), write)
 }
 
 // A claim can't name the calls of `write`, so it names this function's.
@@ -179,8 +187,15 @@ fn body_of(function: Function) -> read Body {
   function.body else panic("only a defined function is checked, or makes calls")
 }
 
-fn describe_hazard(chains: Chains, function: Function, found: Hazards, call: Size) -> Text {
+fn describe_hazard(
+  chains: Chains,
+  function: Function,
+  found: Hazards,
+  pauses: Pauses,
+  call: Size,
+) -> Text {
   proved require found.calls.has(call)
+  proved require pauses.body == found.body and runs_unpaused(found.body, call)
 
   body = found.body
   step = body.steps[call]
@@ -188,15 +203,23 @@ fn describe_hazard(chains: Chains, function: Function, found: Hazards, call: Siz
   pointer = body.pointers[found.pointer]
   held = "`{pointer}` is held across a call to {chains.program.functions[callee].name}"
   to_use = found.route_to_use(call)
-  to_call = found.unprotected_route(call)
-  since = if to_call.first == 0 { "entry" } else { "line {body.steps[to_call.first].line}" }
+  var exposure = "unprotected {describe_since(body, found.unprotected_route(call))}"
+  if pauses.can_be_paused(call) {
+    exposure.add("\n  not paused {describe_since(body, pauses.unpaused_route(call))}")
+  }
+
   """
     {body.file}:{step.line}: hazard in {function.name}: {held}
-      unprotected since {since}: {describe_route(body, to_call)}
+      {exposure}
       used later at line {body.steps[to_use.last].line}: {describe_route(body, to_use)}
     {chains.describe(function, step.line, callee)}
 
     """
+}
+
+fn describe_since(body: Body, route: Route) -> Text {
+  since = if route.first == 0 { "entry" } else { "line {body.steps[route.first].line}" }
+  "since {since}: {describe_route(body, route)}"
 }
 
 // Names each block that the route goes through. It leaves all but the last by a jump, and may end
@@ -220,7 +243,7 @@ fn first_call_lines(program: Program) -> Map<(Int, Int), Int> {
   var lines = Map<(Int, Int), Int>()
   for caller, function in program.functions {
     body = function.body else continue
-    unpaused = pauses.search_unpaused(body)
+    unpaused = search_unpaused(body)
     for at, step in body.steps {
       invariant every earlier in 0..at {
         if body.steps[earlier].action is :call(callee, _)
