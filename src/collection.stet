@@ -54,7 +54,7 @@ pub fn Collection.of(program: Program) -> Collection {
     match function.declared {
       some(:collector) => collectors.push(id)
       some(:nogc) => {}
-      none => if function.body is none { unknowns.push(id) }
+      some(:needs_pause) | none => if function.body is none { unknowns.push(id) }
     }
   }
 
@@ -112,6 +112,7 @@ fn callees_of(function: Function) -> List<Size> {
     if calls(function, callee) { result.has(callee) }
   }
 
+  if function.declared == :needs_pause { return [] }
   body = function.body else return []
   unpaused = pauses.search_unpaused(body)
   var callees = List<Size>()

@@ -41,6 +41,11 @@ test "a collector collects whatever its body, and nogc doesn't overrule a body" 
   expect chain_of_f(calling("f", "strlen") + calling("strlen", "gc")) == "f strlen gc"
 }
 
+test "a needs_pause function can't collect if it has a body, and is unknown if it hasn't" {
+  expect chain_of_f(calling("f", "g") + calling("g", "gc mystery") + "needs_pause g") == ""
+  expect chain_of_f(calling("f", "g") + "needs_pause g") == "f g"
+}
+
 test "the chain is the shortest that ends at a collector" {
   deep = calling("g", "h") + calling("h", "gc")
   expect chain_of_f(calling("f", "g h") + deep) == "f h gc"

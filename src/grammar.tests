@@ -9,7 +9,7 @@ const binary_operators: List<Text> = [
 
 const keywords: List<Text> = [
   "collector", "nogc", "function", "ptr", "int", "call", "use", "register", "unregister", "goto",
-  "branch", "to", "return", "null", "pause", "resume",
+  "branch", "to", "return", "null", "pause", "resume", "needs_pause",
 ]
 
 const marks: List<Text> = ["=", ".", ",", ":", "(", ")", "\{", "}", "*", "-", "!"]
@@ -150,6 +150,7 @@ pub fn meaning_of(line: Str) -> Line? {
     [label, ":"] if is_name(label) => :label(label)
     ["collector", ..] if is_list => :collectors(names)
     ["nogc", ..] if is_list => :never_collect(names)
+    ["needs_pause", ..] if is_list => :need_pause(names)
     ["ptr", ..] if is_list => :variables(names.map(name => Variable { kind: :ptr, name }))
     ["int", ..] if is_list => :variables(names.map(name => Variable { kind: :int, name }))
     ["function", name, .., "\{"] if is_name(name) => header_of(name, tokens[2..tokens.size - 1])
@@ -165,6 +166,7 @@ fn is_misread(line: Str) -> Bool {
 const samples = """
   collector a, b, c
   nogc a, b, c
+  needs_pause a, b, c
   function f() \{
   function f(ptr a, int b, ptr c) \{
   }
@@ -237,7 +239,7 @@ test "a long list or value keeps all of its names" {
   names = List.filled_by(300, i => "a{i}")
   list = names.join(", ")
   lines: List<Text> = [
-    "{each("ptr", "int", "nogc", "collector", "use", "branch a to")} {list}",
+    "{each("ptr", "int", "nogc", "collector", "needs_pause", "use", "branch a to")} {list}",
     "a = call f({list})",
     "function f(ptr {names.join(", ptr ")}) \{",
     "return {names.join(" + ")}",

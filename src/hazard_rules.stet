@@ -11,9 +11,11 @@ pub spec fn is_hazard_free(program: Program) -> Bool {
   }
 }
 
-// Whether this step of this function is a hazard for this pointer.
+// Whether this step of this function is a hazard for this pointer. Every call in a `needs_pause`
+// function is paused, so it has none.
 pub spec fn has_hazard(program: Program, function: Int, pointer: Size, call: Int) -> Bool {
   0 <= function < program.functions.size
+    and program.functions[function].declared != :needs_pause
     and program.functions[function].body is some(body)
     and pointer < body.pointers.size
     and is_hazard(body, collecting(program), pointer, call)

@@ -61,6 +61,7 @@ fn Loader.add_outside(edit self, parsed: Line, file: Str, line: Int) -> Draft? {
       :blank => result is none
       :collectors(names) => result is none and @declares(names, :collector)
       :never_collect(names) => result is none and @declares(names, :nogc)
+      :need_pause(names) => result is none and @declares(names, :needs_pause)
       :function(name, parameters) => {
         result is some(draft)
           and draft.function < @functions.size
@@ -76,6 +77,7 @@ fn Loader.add_outside(edit self, parsed: Line, file: Str, line: Int) -> Draft? {
     :blank => {}
     :collectors(names) => for name in names { @declare(name, :collector, file, line) }
     :never_collect(names) => for name in names { @declare(name, :nogc, file, line) }
+    :need_pause(names) => for name in names { @declare(name, :needs_pause, file, line) }
     :function(name, parameters) => {
       function = @id_of(name)
       if @functions[function].body is some(body) {
@@ -112,7 +114,7 @@ fn Loader.add_inside(edit self, edit draft: Draft, parsed: Line, line: Int) {
           and draft.ends_with(statement, line, @functions)
       }
       :end => @functions[draft.function].body is some(body) and draft.is_finished_as(body)
-      :collectors(_) | :never_collect(_) | :function(_, _) => false
+      :collectors(_) | :never_collect(_) | :need_pause(_) | :function(_, _) => false
     }
   }
 
@@ -125,7 +127,7 @@ fn Loader.add_inside(edit self, edit draft: Draft, parsed: Line, line: Int) {
       draft.add_statement(statement, callee, line)
     }
     :end => @functions[draft.function].body = draft.finish(line)
-    :collectors(_) | :never_collect(_) | :function(_, _) => {
+    :collectors(_) | :never_collect(_) | :need_pause(_) | :function(_, _) => {
       fail Problem { line, message: "expected the `}` of the function above" }
     }
   }
@@ -134,7 +136,9 @@ fn Loader.add_inside(edit self, edit draft: Draft, parsed: Line, line: Int) {
 fn Loader.declare(edit self, name: Str, declaration: Declaration, file: Str, line: Int) {
   id = @id_of(name)
   if @functions[id].declared is some(earlier) and earlier != declaration {
-    fail Problem { line, message: "`{name}` is declared both `collector` and `nogc`" }
+    both = Declaration.all.filter(kind => kind == earlier or kind == declaration)
+    words = both.map(kind => "`{kind.name}`").join(" and ")
+    fail Problem { line, message: "`{name}` is declared both {words}" }
   }
 
   @functions[id].declared = declaration

@@ -86,6 +86,11 @@ test "a variable is declared once, before it's used" {
 test "declarations may repeat, but not disagree" {
   expect problem("nogc f; nogc f") == "accepted"
   expect problem("nogc f; collector f") == "2: `f` is declared both `collector` and `nogc`"
+  expect problem("needs_pause f; needs_pause f") == "accepted"
+  expect problem(each("collector f; needs_pause f", "needs_pause f; collector f"))
+    == "2: `f` is declared both `collector` and `needs_pause`"
+  expect problem(each("nogc f; needs_pause f", "needs_pause f; nogc f"))
+    == "2: `f` is declared both `nogc` and `needs_pause`"
 }
 
 test "a syntax error has its line and column" {

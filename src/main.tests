@@ -364,3 +364,29 @@ test "a hazard that some path gets to paused shows the path that doesn't" with s
     expect run_command("paths.ir") == CommandResult { exit_code: 1, stdout }
   })
 }
+
+test "a function can't resume its caller's pause" with scenarios {
+  with_tool(() => {
+    write_file(
+      "stray.ir",
+      expand(
+        "collector gc; needs_pause unlock; function unlock() [; top:; resume; call gc(); "
+          + "pause; return; ]"
+      ),
+    )
+    expect run_command("stray.ir") == refusal("stray.ir:5: there's no pause to resume")
+  })
+}
+
+test "a name can't be declared both nogc and needs_pause" with scenarios {
+  with_tool(() => {
+    write_file(
+      "clash.ir",
+      expand(
+        "collector gc; needs_pause link; nogc link; function f() [; top:; call gc(); return; " + "]"
+      ),
+    )
+    expect run_command("clash.ir")
+      == refusal("clash.ir:3: `link` is declared both `nogc` and `needs_pause`")
+  })
+}

@@ -37,10 +37,11 @@ pub spec fn after_run(body: Body, may_collect: [Bool], pointer: Size, run: [Int]
   }
 }
 
-// Whether no run of any function, however long, uses a pointer that has moved.
+// Whether no run of any function, however long, uses a pointer that has moved. A `needs_pause`
+// function is taken to run with collection off.
 pub spec fn is_safe(program: Program) -> Bool {
   every function in program.functions {
-    if function.body is some(body) {
+    if function.declared != :needs_pause and function.body is some(body) {
       every pointer: Size, run: Path {
         not ends_in_harm(body, collecting(program), pointer, run.nodes)
       }
@@ -62,7 +63,8 @@ pub proof fn hazard_free_is_safe(program: Program) {
 
   prove every id, function in program.functions {
     every pointer: Size, run: Path {
-      if function.body is some(body)
+      if function.declared != :needs_pause
+          and function.body is some(body)
           and ends_in_harm(body, collecting(program), pointer, run.nodes) {
         not is_hazard_free(program)
       }
@@ -73,7 +75,7 @@ pub proof fn hazard_free_is_safe(program: Program) {
 }
 
 proof fn harm_is_hazard(program: Program, id: Int, pointer: Size, run: Path) {
-  require 0 <= id < program.functions.size
+  require 0 <= id < program.functions.size and program.functions[id].declared != :needs_pause
   require program.functions[id].body is some(body)
     and ends_in_harm(body, collecting(program), pointer, run.nodes)
   claim not is_hazard_free(program)

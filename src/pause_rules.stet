@@ -37,7 +37,8 @@ pub spec fn is_stray_resume(body: Body, at: Int) -> Bool {
 
 // Whether this step of the caller is a call of the callee that can run, and isn't paused.
 pub spec fn calls_unpaused(caller: Function, at: Int, callee: Int) -> Bool {
-  caller.body is some(body)
+  caller.declared != :needs_pause
+    and caller.body is some(body)
     and body.steps.get(at) is some(step)
     and step.action is :call(called, _)
     and called == callee

@@ -22,7 +22,8 @@ pub data Function {
   body: Body? = none,
 }
 
-pub type Declaration = collector | nogc
+// A message that names two of these gives them in this order.
+pub type Declaration = collector | nogc | needs_pause
 
 pub data Place { file: Text, line: Int }
 

@@ -70,7 +70,8 @@ fn is_function(lines: [Line]) -> Bool {
 }
 
 fn is_file(lines: [Line]) -> Bool {
-  start = lines.find_where(line => line is not :collectors(_) | :never_collect(_)) else return true
+  start = lines.find_where(line => line is not :collectors(_) | :never_collect(_) | :need_pause(_))
+    else return true
   rest = lines[start..]
   end = rest.find_where(line => line is :end) else return false
   is_function(rest[..end]) and is_file(rest[end + 1..])
@@ -78,6 +79,7 @@ fn is_file(lines: [Line]) -> Bool {
 
 fn is_export(files: [List<Text>]) -> Bool {
   var defined = List<Str>(), collectors = List<Str>(), never_collect = List<Str>()
+  var need_pause = List<Str>()
   for file in files {
     lines = file.filter_map(line => meaning_of(line))
     if lines.size < file.size or not is_file(lines.filter(line => line is not :blank)) {
@@ -88,10 +90,13 @@ fn is_export(files: [List<Text>]) -> Bool {
       if line is :function(name, _) { defined.push(name) }
       if line is :collectors(names) { collectors.extend(names) }
       if line is :never_collect(names) { never_collect.extend(names) }
+      if line is :need_pause(names) { need_pause.extend(names) }
     }
   }
 
-  are_distinct(defined) and not collectors.any(name => never_collect.has(name))
+  are_distinct(defined)
+    and not collectors.any(name => never_collect.has(name))
+    and not need_pause.any(name => collectors.has(name) or never_collect.has(name))
 }
 
 fn is_loaded(files: [List<Text>]) -> Bool {
@@ -109,6 +114,9 @@ const strays = """
   collector f
   collector z, g
   nogc z, f
+  needs_pause h
+  needs_pause z, g
+  needs_pause gc
   function f() \{
   function z(ptr p, int p) \{
   function z() \{

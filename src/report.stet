@@ -63,6 +63,8 @@ pub fn write_report<E>(program: Program, write: fn(Str) fails E) -> Size {
 // Returns the number of hazards.
 fn write_hazards_in<E>(chains: Chains, id: Size, write: fn(Str) fails E) -> Size {
   proved require chains.collection.may_collect == rules.collecting(chains.program)
+  proved require id < chains.program.functions.size
+    and chains.program.functions[id].declared != :needs_pause
   claim if succeeds {
     every pointer: Size, call: Size {
       if rules.has_hazard(chains.program, id, pointer, call) {
@@ -242,6 +244,7 @@ fn first_call_lines(program: Program) -> Map<(Int, Int), Int> {
 
   var lines = Map<(Int, Int), Int>()
   for caller, function in program.functions {
+    if function.declared == :needs_pause { continue }
     body = function.body else continue
     unpaused = search_unpaused(body)
     for at, step in body.steps {

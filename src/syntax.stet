@@ -12,6 +12,7 @@ pub type Line =
   | blank
   | collectors(List<Str>)
   | never_collect(List<Str>)
+  | need_pause(List<Str>)
   | function(name: Str, parameters: List<Variable>)
   | variables(List<Variable>)
   | label(Str)
@@ -67,6 +68,7 @@ fn read_line(edit scanner: Scanner) -> Line {
   match word {
     "collector" => :collectors(read_names(edit scanner))
     "nogc" => :never_collect(read_names(edit scanner))
+    "needs_pause" => :need_pause(read_names(edit scanner))
     "function" => read_header(edit scanner)
     "call" => :statement(read_call(edit scanner))
     "use" => :statement(Statement { reads: read_names(edit scanner) })

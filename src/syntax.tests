@@ -12,6 +12,7 @@ test "declarations and the lines around statements" {
   expect parse(each("", " \t", "  # call f()")) == :blank
   expect parse("collector gc, minor_gc") == :collectors(["gc", "minor_gc"])
   expect parse("nogc _Z3len$1 # safe") == :never_collect(["_Z3len$1"])
+  expect parse("needs_pause link, needs_pause") == :need_pause(["link", "needs_pause"])
   expect parse("function f() \{") == :function("f", [])
   expect parse("function f(ptr a, int n) \{")
     == :function("f", [Variable { kind: :ptr, name: "a" }, Variable { kind: :int, name: "n" }])
@@ -59,6 +60,7 @@ test "a keyword can be a name" {
   expect statement("branch to to to") == Statement { reads: ["to"], action: :jump(["to"]) }
   expect parse("return:") == :label("return")
   expect parse("pause:") == :label("pause")
+  expect statement("needs_pause.next = 0") == Statement { reads: ["needs_pause"] }
   expect statement("resume = pause") == Statement { reads: ["pause"], action: :assign("resume") }
 }
 

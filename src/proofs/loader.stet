@@ -19,7 +19,8 @@ spec fn Loader.keeps_others(self, earlier: Loader, parsed: Line, open: Size?) ->
     before = earlier.functions.get(id) else Function { name: function.name }
     function.name == before.name
       and (function.declared == before.declared
-        or (parsed is :collectors(names) | :never_collect(names) and names.has(function.name)))
+        or (parsed is :collectors(names) | :never_collect(names) | :need_pause(names)
+          and names.has(function.name)))
       and (function.body == before.body or (parsed is :end and open == id))
   }
 }
