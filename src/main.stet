@@ -9,12 +9,13 @@ import ./completeness { defines_a_function, has_its_collectors, holds_nothing }
 import ./hazard_rules { is_hazard_free }
 import ./loader { Loader }
 import ./moved_pointers
+import ./pause_rules { has_its_pauses }
 import ./program { Program }
-import ./report
+import ./report { Counts }
 
-// Finds unprotected pointers that are used after a call that may collect. Reads the files as one
-// program, or standard input if there are none. Exits with 0 if it finds no hazard, 1 if it finds
-// any, and 2 if it can't check the input.
+// Finds unprotected pointers that are used after a call that may collect, and calls that need a
+// pause and have none. Reads the files as one program, or standard input if there are none. Exits
+// with 0 if it finds neither, 1 if it finds either, and 2 if it can't check the input.
 data Options { files: List<cli.File> }
 
 Options is cli.Cli { files as "FILE" }
@@ -80,8 +81,13 @@ fn main() -> u8 {
     any load(_) returned program { is_hazard_free(program) and moved_pointers.is_safe(program) }
   }
 
+  // Nor does it pass while a function that needs a pause can be called without one.
+  claim if result == 0 {
+    any load(_) returned program { has_its_pauses(program) }
+  }
+
   claim if result == 1 {
-    any load(_) returned program { not is_hazard_free(program) }
+    any load(_) returned program { not (is_hazard_free(program) and has_its_pauses(program)) }
   }
 
   // There's no verdict unless a collector is declared, and each one is defined or called.
@@ -104,11 +110,11 @@ fn main() -> u8 {
     }
   }
 
-  var hazard_count = 0
-  io.with_stdout(add => hazard_count = report.write_report(program, piece => add(piece))) catch e {
+  var counts = Counts {}
+  io.with_stdout(add => counts = report.write_report(program, piece => add(piece))) catch e {
     return io.report(3, "gchazards: the report is incomplete: {e}")
   }
 
   proof moved_pointers.hazard_free_is_safe(program)
-  if hazard_count == 0 { 0 } else { 1 }
+  if counts.hazards == 0 and counts.errors == 0 { 0 } else { 1 }
 }

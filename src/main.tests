@@ -62,8 +62,9 @@ test "the command's report and exit code agree with the model" (seed: u64) with 
   with_tool(() => {
     for file in export.files { write_file(file.name, file.text()) }
     run = run_command(export.files.map(file => file.name).join(" "))
-    hazard_count = model.expect_report(export, run.stdout)
-    expect run.exit_code == (if hazard_count > 0 { 1 } else { 0 }) and run.stderr == ""
+    counts = model.expect_report(export, run.stdout)
+    expect run.exit_code == (if counts.hazards + counts.errors > 0 { 1 } else { 0 })
+      and run.stderr == ""
   })
 }
 
@@ -388,5 +389,62 @@ test "a name can't be declared both nogc and needs_pause" with scenarios {
     )
     expect run_command("clash.ir")
       == refusal("clash.ir:3: `link` is declared both `nogc` and `needs_pause`")
+  })
+}
+
+test "only an unpaused call of a needs_pause function is an error" with scenarios {
+  stdout = """
+    list.ir:22: error: bad calls link, which needs a pause
+      not paused since entry: top
+
+    0 hazards in 3 functions, of which 0 may collect; 1 unpaused call
+
+    """
+  with_tool(() => {
+    write_file(
+      "list.ir",
+      expand(
+        "function link(ptr a) [; top:; pause; resume; call gc(); call link(a); return a; ]; "
+          + "function good(ptr a) [; top:; pause; call link(a); resume; return a; dead:; resume; "
+          + "call link(a); return; ]; "
+          + "function bad(ptr a) [; top:; call link(a); return a; ]"
+      ),
+    )
+    write_file("rules.ir", expand("collector gc; needs_pause link, never_seen"))
+    expect run_command("list.ir rules.ir") == CommandResult { exit_code: 1, stdout }
+  })
+}
+
+test "a function's errors come between its warning and its hazards" with scenarios {
+  stdout = """
+    order.ir:4: warning: f is declared `nogc`, but its body may collect
+      calls that lead to a collection:
+        order.ir:6: f calls mark, which is unknown and assumed to collect
+
+    order.ir:6: error: f calls mark, which needs a pause
+      not paused since entry: top
+
+    order.ir:15: error: f calls mark, which needs a pause
+      not paused since line 12: on -> last
+
+    order.ir:6: hazard in f: `p` is held across a call to mark
+      unprotected since entry: top
+      used later at line 7: top
+      calls that lead to a collection:
+        order.ir:6: f calls mark, which is unknown and assumed to collect
+
+    1 hazard in 1 function, of which 1 may collect; 2 unpaused calls
+
+    """
+  with_tool(() => {
+    write_file(
+      "order.ir",
+      expand(
+        "collector gc; needs_pause mark; nogc f; function f(ptr p, int n) [; top:; "
+          + "call mark(); use p; pause; call gc(); branch n to on, last; on:; resume; goto last; "
+          + "last:; call mark(); return; ]"
+      ),
+    )
+    expect run_command("order.ir") == CommandResult { exit_code: 1, stdout }
   })
 }

@@ -2,7 +2,7 @@
 // The proofs begin with a loaded program and end before the wording, and this covers both ends.
 import ./loader { Loader }
 import ./random_exports { Definition, Export, Row, random_export }
-import ./report
+import ./report { Counts }
 
 // Every (row, is registered, holds an object) that a run can arrive at.
 fn Definition.states(self, pointer: Str) -> List<(Int, Bool, Bool)> {
@@ -21,12 +21,15 @@ fn Definition.states(self, pointer: Str) -> List<(Int, Bool, Bool)> {
 
 fn Definition.rows_that_run(self) -> List<Int> { @states("").map(state => state.0).sorted() }
 
-// The rows that some run gets to with collection on.
-fn Definition.unpaused_rows(self) -> List<Int> {
-  @pause_states().filter(state => not state.1).map(state => state.0).sorted()
+// The function's rows that some run gets to with collection on.
+fn Export.unpaused_rows(self, function: Definition) -> List<Int> {
+  if @need_pause.has(function.name) { return [] }
+  function.pause_states().filter(state => not state.1).map(state => state.0).sorted()
 }
 
-fn Definition.callees(self) -> List<Text> { @unpaused_rows().filter_map(at => @rows[at].callee) }
+fn Export.callees(self, function: Definition) -> List<Text> {
+  @unpaused_rows(function).filter_map(at => function.rows[at].callee)
+}
 
 // For each function whose calls can lead to one of the ends, the fewest calls that it takes.
 fn Export.distances_to(self, ends: [Text]) -> Map<Text, Int> {
@@ -34,7 +37,7 @@ fn Export.distances_to(self, ends: [Text]) -> Map<Text, Int> {
   for distance in 0..@definitions.size {
     for function in @definitions {
       if not distances.has(function.name)
-          and function.callees().any(callee => distances.get(callee) == distance) {
+          and @callees(function).any(callee => distances.get(callee) == distance) {
         distances[function.name] = distance + 1
       }
     }
@@ -48,7 +51,7 @@ data Model { export: Export, to_collector: Map<Text, Int>, to_unknown: Map<Text,
 fn Model.of(export: Export) -> Model {
   known =
     export.definitions.map(function => function.name) + export.collectors + export.never_collect
-  called = export.definitions.flat_map(function => function.callees())
+  called = export.definitions.flat_map(function => export.callees(function))
   Model {
     export,
     to_collector: export.distances_to(export.collectors),
@@ -88,7 +91,7 @@ fn Model.hazards_in(self, function: Definition) -> List<Hazard> {
   var hazards = List<Hazard>()
   for pointer in function.pointers {
     states = function.states(pointer)
-    for call in function.unpaused_rows() {
+    for call in @export.unpaused_rows(function) {
       callee = function.rows[call].callee else continue
       if states.any(state => state.0 == call and not state.1)
           and states.any(state => state.0 == call and state.2)
@@ -184,7 +187,7 @@ fn Model.expect_chain(self, first: Str, lines: [Str]) {
     caller = @export.definitions.first_where(function => function.name == name)
       else panic("only a defined function makes calls")
     callee = around(line, " calls ").1
-    call = caller.unpaused_rows().first_where(at => caller.rows[at].callee == callee)
+    call = @export.unpaused_rows(caller).first_where(at => caller.rows[at].callee == callee)
       else panic("no such call can run unpaused")
     expect line == describe_call(caller, caller.rows[call])
     name = callee
@@ -216,6 +219,13 @@ fn Model.expect_warning(self, function: Definition, lines: [Str]) {
   @expect_chain(function.name, @calls_in(function.name, lines[1..]))
 }
 
+fn Definition.expect_error(self, call: Int, callee: Str, lines: [Str]) {
+  expect lines.size == 2
+  expect lines[0]
+    == "{@file}:{@rows[call].line}: error: {@name} calls {callee}, which needs a pause"
+  @expect_unpaused(call, lines[1])
+}
+
 fn Model.expect_hazard(self, function: Definition, hazard: Hazard, lines: [Str]) {
   call = function.rows[hazard.call]
   expect lines[0]
@@ -231,34 +241,48 @@ fn Model.expect_hazard(self, function: Definition, hazard: Hazard, lines: [Str])
   @expect_chain(hazard.callee, calls[1..])
 }
 
-// Checks every line of the export's report, and returns the number of hazards.
-pub fn expect_report(export: Export, text: Str) -> Int {
+// Checks every line of the export's report, and returns the numbers of hazards and errors.
+pub fn expect_report(export: Export, text: Str) -> Counts {
   model = Model.of(export)
-  var paragraphs = text.split_text("\n\n").list(), count = 0
+  var paragraphs = text.split_text("\n\n").list(), counts = Counts {}
   for function in export.definitions.sorted_by(each => (each.file[..], each.line)) {
     if export.never_collect.has(function.name) and model.may_collect(function.name) {
       model.expect_warning(function, paragraphs.remove(0).lines())
     }
 
+    for call in export.unpaused_rows(function) {
+      if function.rows[call].callee is some(callee) and export.need_pause.has(callee) {
+        function.expect_error(call, callee, paragraphs.remove(0).lines())
+        counts.errors += 1
+      }
+    }
+
     for hazard in model.hazards_in(function) {
       model.expect_hazard(function, hazard, paragraphs.remove(0).lines())
-      count += 1
+      counts.hazards += 1
     }
   }
 
-  hazards = count.with_noun("hazard", "hazards")
+  hazards = counts.hazards.with_noun("hazard", "hazards")
   functions = export.definitions.size.with_noun("function", "functions")
   collecting = export.definitions.count(function => model.may_collect(function.name))
-  expect paragraphs.join("\n\n") == "{hazards} in {functions}, of which {collecting} may collect\n"
-  count
+  errors: Text = match counts.errors {
+    0 => ""
+    1 => "; 1 unpaused call"
+    else => "; {counts.errors} unpaused calls"
+  }
+
+  expect paragraphs.join("\n\n")
+    == "{hazards} in {functions}, of which {collecting} may collect{errors}\n"
+  counts
 }
 
 fn checked_report(seed: u64) -> Text {
   export = random_export(seed)
   var loader = Loader.new(), text = ""
   for file in export.files { loader.add_file(file.name, file.text()) }
-  count = report.write_report(loader.finish(), piece => text.add(piece))
-  expect count == expect_report(export, text)
+  counts = report.write_report(loader.finish(), piece => text.add(piece))
+  expect counts == expect_report(export, text)
   text
 }
 
@@ -271,6 +295,8 @@ test "random exports lead to every kind of report" {
   expect reports.count(text => not text.contains("hazard in")) >= 10
   expect reports.count(text => text.count(": hazard in ") > 3) >= 10
   expect reports.count(text => text.count("\na.ir:") > 0 and text.count("\nb.ir:") > 0) >= 10
+  expect reports.count(text => text.contains("\n0 hazards") and text.contains("error:")) >= 5
+  expect reports.count(text => text.contains("not paused") and not text.contains("error:")) >= 10
   phrases: List<Text> = [
     "warning:",
     "since line",
@@ -279,6 +305,8 @@ test "random exports lead to every kind of report" {
     "is unknown",
     "not paused since entry",
     "not paused since line",
+    "; 1 unpaused call",
+    "unpaused calls",
   ]
   expect phrases.filter(phrase => reports.count(text => text.contains(phrase)) < 10) == []
 }

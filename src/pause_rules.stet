@@ -1,7 +1,7 @@
 // What a pause means, in terms of the runs of a function. Only claims use these definitions, and
 // they share no code with the searches that they judge.
 import ./hazard_rules { jumps }
-import ./program { Body, Function }
+import ./program { Body, Function, Program }
 import ./search { Path, Route }
 
 // Whether these steps have passed a `pause`, and no `resume` since.
@@ -43,6 +43,19 @@ pub spec fn calls_unpaused(caller: Function, at: Int, callee: Int) -> Bool {
     and step.action is :call(called, _)
     and called == callee
     and runs_unpaused(body, at)
+}
+
+// Whether this step of this function is an unpaused call of a `needs_pause` function.
+pub spec fn lacks_pause(program: Program, function: Int, call: Int) -> Bool {
+  program.functions.get(function) is some(caller) and any id, callee in program.functions {
+    callee.declared == :needs_pause and calls_unpaused(caller, call, id)
+  }
+}
+
+pub spec fn has_its_pauses(program: Program) -> Bool {
+  every function in 0..program.functions.size {
+    every call: Size { not lacks_pause(program, function, call) }
+  }
 }
 
 // Whether this path goes to the call from the entry, or from a `resume` that can run, without

@@ -1,7 +1,7 @@
 // Finds where collection is switched off in one function.
 import ./hazard_rules { jumps }
 import ./pause_rules as rules
-import ./program { Action, Body }
+import ./program { Action, Body, Program }
 import ./search { Query, Route, Routes, Tree }
 
 // The steps that runs get to with a pause in force, and without one. A step may be in both.
@@ -70,6 +70,25 @@ pub fn stray_resumes(body: Body) -> List<Size> {
   paused = search_paused(body)
   backward = body.flow.reversed()
   resumes.filter(at => not backward.successors[at].any(from => paused.has(from)))
+}
+
+// The steps of this function that call a `needs_pause` function and aren't paused, in order.
+pub fn calls_lacking_pause(program: Program, id: Size) -> List<Size> {
+  proved require id < program.functions.size
+  claim every call: Size { result.has(call) == rules.lacks_pause(program, id, call) }
+
+  if program.functions[id].declared == :needs_pause { return [] }
+  body = program.functions[id].body else return []
+  var calls = List<Size>()
+  for at, step in body.steps {
+    if step.action is :call(callee, _) and program.functions[callee].declared == :needs_pause {
+      calls.push(at)
+    }
+  }
+
+  if calls.is_empty() { return [] }
+  unpaused = search_unpaused(body)
+  calls.filter(call => unpaused.has(call))
 }
 
 fn steps_that(body: Body, action: Action) -> List<Size> {

@@ -56,6 +56,7 @@ pub data Export {
   definitions: List<Definition> = [],
   collectors: List<Text> = [],
   never_collect: List<Text> = [],
+  need_pause: List<Text> = [],
 }
 
 // Any of these may be defined, declared, both or neither.
@@ -249,8 +250,10 @@ pub fn random_export(seed: u64) -> Export {
     export.files.push(File { name, line_ending: pick(edit rng, ["\n", "\n", "\r\n"]) })
   }
 
-  // No function is declared in both ways.
-  (collectors, others) = (names[..2], names[2..])
+  // No function is declared in two ways.
+  (collectors, rest) = (names[..2], names[2..])
+  need_pause = rest[..rng.below(3)]
+  others = rest[need_pause.size..]
   for at, name in functions {
     edit file = export.files[rng.below(export.files.size)]
     if rng.below(3) > 0 or (at == functions.size - 1 and export.definitions.is_empty()) {
@@ -261,6 +264,7 @@ pub fn random_export(seed: u64) -> Export {
       add_declaration(edit file, edit rng, "collector", collectors[..rng.below(3)])
     )
     export.never_collect.append(add_declaration(edit file, edit rng, "nogc", others))
+    export.need_pause.append(add_declaration(edit file, edit rng, "needs_pause", need_pause))
   }
 
   export

@@ -2,13 +2,16 @@
 import ./collection { Collection, leads_to_collection }
 import ./hazard_rules as rules
 import ./hazards { Checker, Hazards }
-import ./pause_rules { calls_unpaused, runs_unpaused }
-import ./pauses { Pauses, search_unpaused }
+import ./pause_rules { calls_unpaused, has_its_pauses, lacks_pause, runs_unpaused }
+import ./pauses { Pauses, calls_lacking_pause, search_unpaused }
 import ./program { Body, Function, Program }
 import ./search { Route }
 
-// Passes the report to `write` a piece at a time, and returns the number of hazards.
-pub fn write_report<E>(program: Program, write: fn(Str) fails E) -> Size {
+// An error is a call that needs a pause and isn't paused.
+pub data Counts { hazards: Size = 0, errors: Size = 0 }
+
+// Passes the report to `write` a piece at a time.
+pub fn write_report<E>(program: Program, write: fn(Str) fails E) -> Counts {
   // Every hazard is written, of every pointer in every function.
   claim if succeeds {
     every id in 0..program.functions.size {
@@ -23,13 +26,29 @@ pub fn write_report<E>(program: Program, write: fn(Str) fails E) -> Size {
     rules.has_hazard(program, id, found.pointer, call)
   }
 
-  claim if succeeds { result == write_hazard.calls.size and put never failed }
-  claim if succeeds { (result == 0) == rules.is_hazard_free(program) }
+  claim if succeeds {
+    result.hazards == write_hazard.calls.size and put never failed
+  }
+
+  claim if succeeds { (result.hazards == 0) == rules.is_hazard_free(program) }
+
+  // The same goes for errors.
+  claim if succeeds {
+    every id in 0..program.functions.size {
+      every call: Size {
+        if lacks_pause(program, id, call) { is_error_written(program, id, call) }
+      }
+    }
+  }
+
+  claim before write_error(id: id, call: call) { lacks_pause(program, id, call) }
+  claim if succeeds { result.errors == write_error.calls.size }
+  claim if succeeds { (result.errors == 0) == has_its_pauses(program) }
 
   collection = Collection.of(program)
   chains = Chains { program, collection, call_lines: first_call_lines(program) }
   defined = defined_in_order(program)
-  var hazard_count: Size = 0
+  var hazard_count: Size = 0, error_count: Size = 0
   prove collection.may_collect == rules.collecting(program)
   for done, id in defined {
     invariant hazard_count == write_hazard.calls.size and put never failed
@@ -45,19 +64,73 @@ pub fn write_report<E>(program: Program, write: fn(Str) fails E) -> Size {
       }
     }
 
+    invariant error_count == write_error.calls.size
+    invariant (error_count == 0) == every i in 0..done {
+      every call: Size { not lacks_pause(program, defined[i], call) }
+    }
+
+    invariant every i in 0..done {
+      every call: Size {
+        if lacks_pause(program, defined[i], call) { is_error_written(program, defined[i], call) }
+      }
+    }
+
     prove every pointer: Size, call: Size {
       if rules.has_hazard(program, id, pointer, call) { leads_to_collection(program, id) }
     } by {
       rules.hazard_means_collection(program, id, pointer, call)
     }
 
-    if not collection.may_collect[id] { continue }
-    if program.functions[id].declared == :nogc { put(chains.describe_wrong_declaration(id), write) }
-    hazard_count += write_hazards_in(chains, id, write)
+    if collection.may_collect[id] and program.functions[id].declared == :nogc {
+      put(chains.describe_wrong_declaration(id), write)
+    }
+
+    error_count += write_errors_in(program, id, write)
+    if collection.may_collect[id] { hazard_count += write_hazards_in(chains, id, write) }
   }
 
-  put(summary(hazard_count, defined.size, defined.count(id => collection.may_collect[id])), write)
-  hazard_count
+  counts = Counts { hazards: hazard_count, errors: error_count }
+  put(summary(counts, defined.size, defined.count(id => collection.may_collect[id])), write)
+  counts
+}
+
+// Returns the number of errors.
+fn write_errors_in<E>(program: Program, id: Size, write: fn(Str) fails E) -> Size {
+  proved require id < program.functions.size
+  claim if succeeds {
+    every call: Size {
+      if lacks_pause(program, id, call) { is_error_written(program, id, call) }
+    }
+  }
+
+  claim before write_error(id: function, call: call) {
+    function == id and lacks_pause(program, id, call)
+  }
+
+  claim if succeeds { result == write_error.calls.size and put never failed }
+  claim if succeeds {
+    (result == 0) == every call: Size { not lacks_pause(program, id, call) }
+  }
+
+  calls = calls_lacking_pause(program, id)
+  if calls.is_empty() { return 0 }
+  pauses = Pauses.of(body_of(program.functions[id]))
+  for done, call in calls {
+    invariant done == write_error.calls.size and put never failed
+    invariant every i in 0..done { is_error_written(program, id, calls[i]) }
+
+    write_error(program, id, pauses, call, write)
+  }
+
+  calls.size
+}
+
+fn write_error<E>(program: Program, id: Size, pauses: Pauses, call: Size, write: fn(Str) fails E) {
+  proved require lacks_pause(program, id, call)
+  proved require program.functions[id].body is some(body) and body == pauses.body
+  claim if succeeds { is_error_written(program, id, call) }
+
+  put(describe_error(program, program.functions[id], pauses, call), write)
 }
 
 // Returns the number of hazards.
@@ -156,10 +229,26 @@ spec fn announces(text: [u8], program: Program, id: Int, pointer: Size, call: In
     and text.starts_with("{body.file}:{step.line}: hazard in {function.name}: `{name}` is held")
 }
 
-fn summary(hazard_count: Int, function_count: Int, collecting_count: Int) -> Text {
-  hazards = hazard_count.with_noun("hazard", "hazards")
+// Whether some piece of the report began by naming this error's file, line, function and callee.
+spec fn is_error_written(program: Program, id: Int, call: Int) -> Bool {
+  any put(piece) returned _ { announces_error(piece, program, id, call) }
+}
+
+spec fn announces_error(text: [u8], program: Program, id: Int, call: Int) -> Bool {
+  program.functions.get(id) is some(function)
+    and function.body is some(body)
+    and body.steps.get(call) is some(step)
+    and step.action is :call(called, _)
+    and program.functions.get(called) is some(callee)
+    and text.starts_with("{body.file}:{step.line}: error: {function.name} calls {callee.name},")
+}
+
+fn summary(counts: Counts, function_count: Int, collecting_count: Int) -> Text {
+  hazards = counts.hazards.with_noun("hazard", "hazards")
   functions = function_count.with_noun("function", "functions")
-  "{hazards} in {functions}, of which {collecting_count.with_commas()} may collect\n"
+  text = "{hazards} in {functions}, of which {collecting_count.with_commas()} may collect"
+  if counts.errors == 0 { return "{text}\n" }
+  "{text}; {counts.errors.with_noun("unpaused call", "unpaused calls")}\n"
 }
 
 fn defined_in_order(program: Program) -> List<Size> {
@@ -215,6 +304,21 @@ fn describe_hazard(
       {exposure}
       used later at line {body.steps[to_use.last].line}: {describe_route(body, to_use)}
     {chains.describe(function, step.line, callee)}
+
+    """
+}
+
+fn describe_error(program: Program, function: Function, pauses: Pauses, call: Size) -> Text {
+  proved require call < pauses.body.steps.size and runs_unpaused(pauses.body, call)
+
+  body = pauses.body
+  step = body.steps[call]
+  :call(callee, _) = step.action else panic("an error is at a call")
+  name = program.functions[callee].name
+  """
+    {body.file}:{step.line}: error: {function.name} calls {name}, which needs a pause
+      not paused {describe_since(body, pauses.unpaused_route(call))}
+
 
     """
 }
