@@ -1,4 +1,5 @@
 import ./exports { load }
+import ./random_exports { Definition, random_export }
 
 fn report_of(text: Str) -> Text {
   var report = ""
@@ -95,4 +96,34 @@ test "hazards come by function, then by pointer, then by line" {
 test "a chain shows the first call of each callee" {
   report = report_of("nogc f; function f() [; top:; call g(); call g(); return; ]")
   expect report.contains("x.ir:4: f calls g") and not report.contains("x.ir:5")
+}
+
+// Keeps just the function's blocks, calls and pauses, with these lines for `pause` and `resume`.
+// Each call is to `link`, and each jump uses p.
+fn outline(function: Definition, pause: Str, resume: Str) -> Text {
+  var text = "function f(ptr p) ["
+  for at, row in function.rows {
+    if function.block_starts.has(at) { text.add("; b{row.block}:") }
+    if row.pauses { text.add("; {pause}") }
+    if row.resumes { text.add("; {resume}") }
+    if row.callee is not none { text.add("; call link()") }
+    blocks = row.jumps_to else continue
+    labels = blocks.map(block => "b{block}").join(", ")
+    text.add(if blocks.is_empty() { "; return p" } else { "; branch p to {labels}" })
+  }
+
+  "{text}; ]"
+}
+
+test "a not paused path is chosen as an unprotected one is, even in a tie" (seed: u64) {
+  for function in random_export(seed).definitions {
+    errors = report_of("needs_pause link; {outline(function, "pause", "resume")}")
+      .split_text("\n\n")
+      .filter_map(paragraph => paragraph.cut_text("needs a pause\n  not paused ").1)
+      .map(path => "{path}")
+    hazards = report_of("collector link; {outline(function, "register p", "unregister p")}")
+    expect errors == hazards.lines()
+      .filter_map(line => line.strip_prefix("  unprotected "))
+      .map(path => "{path}")
+  }
 }

@@ -1,6 +1,6 @@
 #!/usr/bin/env python3
 # The built program, $PROGRAM, should take time in step with what it reads and prints, wherever the
-# hazards and the other lines are. Each export here has one pointer, since many in one function do
+# hazards, errors and other lines are. Each export here has one pointer, since many in one function do
 # cost more (README.md).
 import itertools
 import os
@@ -13,12 +13,13 @@ COUNT = 30_000
 # Processor time, so that other scripts that are running don't count.
 def seconds_per_byte(lines):
     with open("growth.ir", "w") as export:
-        export.write("collector gc\n")
+        export.write("collector gc\nneeds_pause link\n")
         export.writelines(line + "\n" for line in lines)
     before = resource.getrusage(resource.RUSAGE_CHILDREN)
     run = subprocess.run([os.environ["PROGRAM"], "growth.ir"], capture_output=True, timeout=60)
     after = resource.getrusage(resource.RUSAGE_CHILDREN)
-    assert run.returncode == 1 and run.stdout.count(b": hazard in ") == COUNT, run.stderr
+    found = run.stdout.count(b": hazard in ") + run.stdout.count(b": error: ")
+    assert run.returncode == 1 and found == COUNT, run.stderr
     seconds = after.ru_utime + after.ru_stime - before.ru_utime - before.ru_stime
     return seconds / (os.path.getsize("growth.ir") + len(run.stdout))
 
@@ -28,13 +29,14 @@ def small_functions():
         yield from (f"function f{i}(ptr p) {{", "top:", "call gc()", "return p", "}")
 
 
-# Has all of the hazards in one function, and as many other lines in place of `filled`.
+# Has all of the hazards or errors in one function, and as many other lines in place of `filled`.
 def one_function(start, call, ending, filled):
     outline = (
         f"function f(ptr p, int n) {{; top:; {start}; <first block>; goto calls; "
         f"calls:; <before the calls>; <calls>; <after the calls>; branch n to last, aside; "
         f"last:; <last block>; {ending}; aside:; <other block>; return; }}; "
-        f"function g(int n) {{; top:; <callee>; call gc(); return; }}"
+        f"function g(int n) {{; top:; <callee>; call gc(); return; }}; "
+        f"function link() {{; top:; return; }}"
     )
     for line in outline.split("; "):
         if line == "<calls>":
@@ -45,14 +47,25 @@ def one_function(start, call, ending, filled):
             yield line
 
 
-usual = max(seconds_per_byte(small_functions()) for _ in range(3))
-slow = []
-for shape in itertools.product(
+places = ["first block", "before the calls", "after the calls", "last block", "other block", "callee"]
+without_pauses = itertools.product(
     ["use n", "register p; unregister p"],
     ["call g(n)", "call g(p)"],
     ["return p", "use p; goto calls"],
-    ["first block", "before the calls", "after the calls", "last block", "other block", "callee"],
-):
+    places,
+)
+
+# Each of these calls gets a "not paused" path.
+with_pauses = itertools.product(
+    ["branch n to off, on; off:; pause; goto calls; on:", "pause; resume"],
+    ["call g(n)", "call link()"],
+    ["use p; pause; goto calls"],
+    places,
+)
+
+usual = max(seconds_per_byte(small_functions()) for _ in range(3))
+slow = []
+for shape in itertools.chain(without_pauses, with_pauses):
     ratio = seconds_per_byte(one_function(*shape)) / usual
     print(f"{shape}: {ratio:.1f} times the usual")
     if ratio > 10:

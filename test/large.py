@@ -57,6 +57,14 @@ def bindings(count):
     yield from ("return module", "dead:", "call gc()", "return", "}")
 
 
+# Builds many objects, each in a pause of its own, and then forgets to pause for one more.
+def constructors(count):
+    yield from ("needs_pause link", "function build(ptr list) {", "top:", "goto b0")
+    for i in range(count):
+        yield from (f"b{i}:", "pause", "call gc()", "call link(list)", "resume", f"goto b{i + 1}")
+    yield from (f"b{count}:", "call link(list)", "return list", "}")
+
+
 report = check(
     "deep calls", deep_calls(100_000), "1 hazard in 100,000 functions, of which 100,000 may collect"
 )
@@ -68,3 +76,10 @@ report = check("long path", long_path(200_000), "1 hazard in 1 function, of whic
 assert report[2].count(" -> ") == 200_001
 
 check("bindings", bindings(60_000), "359,998 hazards in 1 function, of which 1 may collect")
+
+report = check(
+    "constructors",
+    constructors(100_000),
+    "1 hazard in 1 function, of which 1 may collect; 1 unpaused call",
+)
+assert report[1] == "  not paused since line 600005: b99999 -> b100000", report[1]
