@@ -5,7 +5,7 @@
 // - It holds an object, going forward from its assignments as far as an assignment of null.
 // Which calls are paused is the same for every pointer, so that's found just once.
 import ./hazard_rules as rules
-import ./pause_rules { runs_unpaused }
+import ./pause_rules { is_unpaused_route, never_pauses, runs_paused, runs_unpaused }
 import ./pauses { Pauses }
 import ./program {
   Action, Body, Step, is_past_start, reached_means_past_start, run_shows_it_can_run,
@@ -17,16 +17,16 @@ part proofs/hazards
 // What the searches for all of a function's pointers share.
 pub type Checker {
   pub readonly body: read Body,
-  pub readonly pauses: Pauses,
   backward: Graph,
   runs: Tree,
+  pauses: Pauses?,             // Most functions never pause, and needn't pay for these searches.
   mentions: List<List<Size>>,  // For each pointer, the steps that name it.
   is_jump: List<Bool>,         // Has a flag for each step.
 }
   claim @is_jump == rules.jumps(@body)
   claim is_reversal(@backward, @body.flow)
   claim every at in 0..@body.steps.size { @runs.has(at) == @body.can_run(at) }
-  claim @pauses.body == @body
+  claim if @pauses is some(pauses) { pauses.body == @body } else { never_pauses(@body) }
   claim lists_mentions(@mentions, @body, @body.steps.size)
 
 pub fn Checker.new(body: Body) -> Checker {
@@ -34,9 +34,9 @@ pub fn Checker.new(body: Body) -> Checker {
 
   Checker {
     body,
-    pauses: Pauses.of(body),
     backward: body.flow.reversed(),
     runs: body.search_from_entry(),
+    pauses: if body.steps.any(step => step.action is :pause) { Pauses.of(body) } else { none },
     mentions: find_mentions(body),
     is_jump: body.steps.map(step => step.action is :jump),
   }
@@ -114,6 +114,23 @@ pub fn Hazards.unprotected_route(self, call: Size) -> Route {
   @unprotected.to(call)
 }
 
+// Sums up a shortest unpaused path to a hazard's call, if some other path gets to it paused.
+pub fn Checker.unpaused_route(self, call: Size) -> Route? {
+  proved require call < @body.steps.size and runs_unpaused(@body, call)
+  claim (result is not none) == runs_paused(@body, call)
+  claim if result is some(route) { is_unpaused_route(@body, route, call) }
+
+  pauses = try @pauses
+  if pauses.can_be_paused(call) { pauses.unpaused_route(call) } else { none }
+}
+
+fn Checker.can_be_unpaused(self, at: Size) -> Bool {
+  proved require at < @body.steps.size
+  claim result == runs_unpaused(@body, at)
+
+  if @pauses is some(pauses) { pauses.can_be_unpaused(at) } else { @runs.has(at) }
+}
+
 fn Checker.search_needed(self, pointer: Size) -> Tree {
   proved require pointer < @body.pointers.size
   claim result.graph == @backward and asks_needed(result.query, @body, pointer)
@@ -154,7 +171,7 @@ fn Checker.calls_held_across(self, needed: Tree, pointer: Size, may_collect: [Bo
     .filter(at => {
       @body.steps[at].action is :call(callee, target)
         and may_collect[callee]
-        and @pauses.can_be_unpaused(at)
+        and @can_be_unpaused(at)
         and target != pointer
         and @body.flow.successors[at].any(next => needed.has(next))
     })

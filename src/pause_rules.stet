@@ -25,6 +25,10 @@ pub spec fn runs_paused(body: Body, at: Int) -> Bool {
   any run: Path { body.is_run(run.nodes, at) and is_paused(body, run.nodes) }
 }
 
+pub spec fn never_pauses(body: Body) -> Bool {
+  every step in body.steps { step.action is not :pause }
+}
+
 // Whether this step is a `resume` that can run, but never has a pause to end.
 pub spec fn is_stray_resume(body: Body, at: Int) -> Bool {
   body.steps.get(at) is some(step)

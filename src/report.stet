@@ -187,7 +187,7 @@ fn write_hazards_in<E>(chains: Chains, id: Size, write: fn(Str) fails E) -> Size
 
       invariant every i in 0..done { is_written(chains.program, id, pointer, found.calls[i]) }
 
-      write_hazard(chains, id, found, checker.pauses, call, write)
+      write_hazard(chains, id, checker, found, call, write)
       hazard_count += 1
     }
   }
@@ -198,19 +198,19 @@ fn write_hazards_in<E>(chains: Chains, id: Size, write: fn(Str) fails E) -> Size
 fn write_hazard<E>(
   chains: Chains,
   id: Size,
+  checker: Checker,
   found: Hazards,
-  pauses: Pauses,
   call: Size,
   write: fn(Str) fails E,
 ) {
   proved require found.calls.has(call)
-  proved require pauses.body == found.body and runs_unpaused(found.body, call)
+  proved require checker.body == found.body and runs_unpaused(found.body, call)
   proved require id < chains.program.functions.size
     and chains.program.functions[id].body is some(body)
     and body == found.body
   claim if succeeds { is_written(chains.program, id, found.pointer, call) }
 
-  put(describe_hazard(chains, chains.program.functions[id], found, pauses, call), write)
+  put(describe_hazard(chains, chains.program.functions[id], checker, found, call), write)
 }
 
 // A claim can't name the calls of `write`, so it names this function's.
@@ -281,12 +281,12 @@ fn body_of(function: Function) -> read Body {
 fn describe_hazard(
   chains: Chains,
   function: Function,
+  checker: Checker,
   found: Hazards,
-  pauses: Pauses,
   call: Size,
 ) -> Text {
   proved require found.calls.has(call)
-  proved require pauses.body == found.body and runs_unpaused(found.body, call)
+  proved require checker.body == found.body and runs_unpaused(found.body, call)
 
   body = found.body
   step = body.steps[call]
@@ -295,8 +295,8 @@ fn describe_hazard(
   held = "`{pointer}` is held across a call to {chains.program.functions[callee].name}"
   to_use = found.route_to_use(call)
   var exposure = "unprotected {describe_since(body, found.unprotected_route(call))}"
-  if pauses.can_be_paused(call) {
-    exposure.add("\n  not paused {describe_since(body, pauses.unpaused_route(call))}")
+  if checker.unpaused_route(call) is some(route) {
+    exposure.add("\n  not paused {describe_since(body, route)}")
   }
 
   """
