@@ -1,8 +1,12 @@
 // Finds where collection is switched off in one function.
 import ./hazard_rules { jumps }
 import ./pause_rules as rules
-import ./program { Action, Body, Program }
-import ./search { Query, Route, Routes, Tree }
+import ./program {
+  Action, Body, Program, is_past_start, reached_means_past_start, run_shows_it_can_run,
+}
+import ./search { Path, Query, Route, Routes, Tree }
+
+part proofs/pauses
 
 // The steps that runs get to with a pause in force, and without one. A step may be in both.
 pub type Pauses { pub readonly body: read Body, paused: Tree, unpaused: Routes }
@@ -50,7 +54,15 @@ pub fn search_unpaused(body: Body) -> Tree {
 
   var starts = that_can_run(body, steps_that(body, :resume))
   starts.push(0)
-  body.flow.search(Query { starts, barriers: steps_that(body, :pause) })
+  query = Query { starts, barriers: steps_that(body, :pause) }
+  prove asks_unpaused(query, body)
+  prove every at in 0..body.steps.size {
+    query.reaches(body.flow, at) == rules.runs_unpaused(body, at)
+  } by {
+    reached_means_unpaused(query, body, at)
+  }
+
+  body.flow.search(query)
 }
 
 // Goes forward from each `pause`, as far as a `resume`.
@@ -58,17 +70,38 @@ fn search_paused(body: Body) -> Tree {
   claim every at in 0..body.steps.size { result.has(at) == rules.runs_paused(body, at) }
 
   starts = that_can_run(body, steps_that(body, :pause))
-  body.flow.search(Query { starts, barriers: steps_that(body, :resume) })
+  query = Query { starts, barriers: steps_that(body, :resume) }
+  prove asks_paused(query, body)
+  prove every at in 0..body.steps.size {
+    query.reaches(body.flow, at) == rules.runs_paused(body, at)
+  } by {
+    reached_means_paused(query, body, at)
+  }
+
+  body.flow.search(query)
 }
 
 // The `resume` steps that can run but never have a pause to end, in order.
 pub fn stray_resumes(body: Body) -> List<Size> {
-  claim every at: Size { result.has(at) == rules.is_stray_resume(body, at) }
+  claim every at in result { rules.is_stray_resume(body, at) }
+  claim every at in 0..body.steps.size {
+    if rules.is_stray_resume(body, at) { result.has(at) }
+  }
 
   resumes = that_can_run(body, steps_that(body, :resume))
   if resumes.is_empty() { return [] }
   paused = search_paused(body)
   backward = body.flow.reversed()
+  prove every at in resumes {
+    every from in backward.successors[at] {
+      backward.has_edge(at, from) and body.flow.has_edge(from, at)
+    }
+  }
+
+  prove every at in resumes {
+    backward.successors[at].any(from => paused.has(from)) == not rules.is_stray_resume(body, at)
+  }
+
   resumes.filter(at => not backward.successors[at].any(from => paused.has(from)))
 }
 
@@ -81,6 +114,10 @@ pub fn calls_lacking_pause(program: Program, id: Size) -> List<Size> {
   body = program.functions[id].body else return []
   var calls = List<Size>()
   for at, step in body.steps {
+    invariant every i in 0..at {
+      if rules.lacks_pause(program, id, i) { calls.has(i) }
+    }
+
     if step.action is :call(callee, _) and program.functions[callee].declared == :needs_pause {
       calls.push(at)
     }
@@ -92,8 +129,17 @@ pub fn calls_lacking_pause(program: Program, id: Size) -> List<Size> {
 }
 
 fn steps_that(body: Body, action: Action) -> List<Size> {
+  claim every at in result { at < body.steps.size and body.steps[at].action == action }
+  claim every at, step in body.steps {
+    if step.action == action { result.has(at) }
+  }
+
   var steps = List<Size>()
   for at, step in body.steps {
+    invariant every i in 0..at {
+      if body.steps[i].action == action { steps.has(i) }
+    }
+
     if step.action == action { steps.push(at) }
   }
 
@@ -101,14 +147,13 @@ fn steps_that(body: Body, action: Action) -> List<Size> {
 }
 
 fn that_can_run(body: Body, steps: [Size]) -> List<Size> {
+  proved require every at in steps { at < body.steps.size }
+  claim every at in result { steps.has(at) and body.can_run(at) }
+  claim every at in steps {
+    if body.can_run(at) { result.has(at) }
+  }
+
   if steps.is_empty() { return [] }  // Most functions never pause, and needn't pay for a search.
   runs = body.search_from_entry()
   steps.filter(at => runs.has(at))
-}
-
-spec fn asks_unpaused(query: Query, body: Body) -> Bool {
-  every at, step in body.steps {
-    query.is_start(at) == (at == 0 or (body.can_run(at) and step.action is :resume))
-      and query.is_barrier(at) == (step.action is :pause)
-  }
 }
