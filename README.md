@@ -21,8 +21,8 @@ input if none is named.
 
 | Exit code | Meaning |
 |-|-|
-| 0 | There's no hazard. |
-| 1 | There are hazards. |
+| 0 | There's no hazard or error. |
+| 1 | There's a hazard, or an error: an unpaused call of a function that needs a pause. |
 | 2 | The command line is wrong, or the input is wrong or plainly incomplete. |
 | 3 | The report couldn't be written. |
 | 141 | The report's reader stopped early, as `head` does. |
@@ -33,6 +33,7 @@ There's one item on each line, and `#` begins a comment. Lines end with LF or CR
 
     collector gc                    # Calling these is a collection.
     nogc length, copy_bytes         # These aren't exported, but never collect.
+    needs_pause link                # These may be called only while collection is paused.
 
     function last(ptr list, int n) {
       ptr item                      # Each variable is declared before it's used.
@@ -61,6 +62,8 @@ defined nor declared is assumed to collect.
 | `use x, …` | Stands for any other use. |
 | `register x` | Uses `x`, and protects it, whatever it's assigned later. A copy isn't protected. |
 | `unregister x` | Ends the protection. |
+| `pause` | Switches collection off, until a `resume` or until the function returns. |
+| `resume` | Ends this function's pause, however many `pause`s came before it. |
 | `goto LABEL` | Goes to that block. |
 | `branch VALUE to LABEL, …` | May go to any of those blocks, whatever the value. |
 | `return`, `return VALUE` | Leaves the function. |
@@ -90,6 +93,38 @@ has stored one. For any other, or if you can't tell, use this one. It errs towar
     call fill()
     use q, r
 
+## Pauses
+
+A call is *paused* if every path to it, loops included, passes a `pause` with no `resume` after it.
+A paused call can't collect, whatever it calls. So it's no hazard, and doesn't make its function one
+that may collect. It still uses its arguments and overwrites its result. A pause doesn't mend a
+pointer that has already moved, or change what's registered. Pausing on one path and registering on
+the other protects nothing.
+
+If one path gets to a hazard's call paused, the hazard has a line that shows a path that doesn't,
+from the entry or from a `resume`:
+
+      not paused since line 25: more -> body
+
+Pauses don't nest, so **export only the outermost of nested pauses.** A `resume` that can run, but
+that no path gets to with a pause of its own function in force, is refused with exit code 2.
+
+A callee's body is checked as beginning unpaused. If a helper only ever runs with collection off,
+declare it `needs_pause`, in any file. Every call in its body is then paused, even after a `resume`.
+In return, each unpaused call of it that can run is an error, whatever pointers are held:
+
+    list.ir:22: error: bad calls link, which needs a pause
+      not paused since entry: top
+
+    0 hazards in 3 functions, of which 0 may collect; 1 unpaused call
+
+If such a function has no body, it's still unknown, so that call can be a hazard too. Its name
+needn't be mentioned again, and can't also be declared `collector` or `nogc`.
+
+There are two limits:
+- A function that switches collection on for its caller can't be exported.
+- Nobody checks a call of a `needs_pause` function through a variable, or from outside the export.
+
 ## Incomplete exports
 
 What an export leaves out can hide a hazard. So these are refused, with exit code 2, one message and
@@ -114,22 +149,30 @@ and a second collector that nobody declared.
 
 These are proved, for any program once it's loaded. They're about the export, so they can't cover
 what it leaves out, such as an object in an `int` or a callee that assigns its caller's variable.
-- A function is marked as one that may collect exactly when calls that can run lead from it to a
-  collector or an unknown function, or it is one.
-- A call is found to be a hazard for a pointer exactly when it's to such a function, some path gets
-  to it with the pointer unregistered, some path gets to it with an object in the pointer, and some
-  path goes on to use the pointer before overwriting it. Paths may loop any number of times
-  (src/hazard_rules.stet).
+- A call that can run counts as paused exactly when a pause is in force on every path to it, or it's
+  in a `needs_pause` function. Paths may loop any number of times (src/pause_rules.stet).
+- A function is marked as one that may collect exactly when unpaused calls that can run lead from it
+  to a collector or an unknown function, or it is one.
+- A call is found to be a hazard for a pointer exactly when it's to such a function and isn't paused,
+  some path gets to it with the pointer unregistered, some path gets to it with an object in the
+  pointer, and some path goes on to use the pointer before overwriting it (src/hazard_rules.stet).
 - If any run would use a pointer that the collector has moved, the call that moved it is among those
-  hazards (src/moved_pointers.stet).
+  hazards (src/moved_pointers.stet). That takes `needs_pause` functions to run with collection off.
+- A call is found to be an error exactly when it can run, isn't paused, and names a `needs_pause`
+  function. If there's no error, calls by name never lead from an ordinary function into such a
+  function unless one of the callers has a pause in force (src/call_stacks.stet).
 - A finished report has an entry for every hazard of every pointer in every function, which names
-  its file, line, function and pointer. No entry is made for a call that isn't a hazard. Passing the
-  entries on to standard output is only tested.
-- A check exits with 0 only if there's no hazard, and so no run uses a moved pointer. It exits with
-  1 only if there is one. Neither happens if the input was refused or output was lost.
-- The two paths that are found for a hazard, each given by its ends and its jumps, are really in the
-  program, and so is the chain of calls. The line that's looked up for each call further down the
-  chain is the first such call that can run. Putting these into words is only tested.
+  its file, line, function and pointer, and one for every error, which names its file, line, function
+  and callee. No such entry is made for any other call. Passing the entries on to standard output is
+  only tested.
+- A check exits with 0 only if there's no hazard or error, and so neither of those harms can happen.
+  It exits with 1 only if there's a hazard or an error. Neither code is given if the input was
+  refused or output was lost.
+- The paths that are found for a hazard or an error, each given by its ends and its jumps, are really
+  in the program. A hazard's "not paused" path is found exactly when some other path is paused. The
+  chain of calls is real too, and has no paused call. The line that's looked up for each call further
+  down the chain is the first such call that can run and isn't paused. Putting these into words is
+  only tested.
 - The functions are sorted by file name, and then by line. That the report keeps to this order is
   only tested.
 
@@ -140,8 +183,9 @@ These are proved of loading:
 - It fails only if the input couldn't be read, a file is empty, the loader found a mistake in one,
   or the loaded program lacks one of those things. What counts as a mistake is only tested.
 - Given what the parser made of a line, the loader keeps just that. A `ptr` becomes a pointer that's
-  checked. A statement reads, overwrites, registers and calls just what it names, a jump leads to
-  just the blocks that it names, and a declaration applies to just the functions that it names.
+  checked. A statement reads, overwrites, registers and calls just what it names, and pauses or
+  resumes just if it says so. A jump leads to just the blocks that it names, and a declaration
+  applies to just the functions that it names.
   This is proved a line at a time. That the lines add up to the right program is only tested.
 
 These are only tested:
@@ -149,9 +193,10 @@ These are only tested:
 | What | How |
 |-|-|
 | Which lines the parser accepts, and what it makes of them | Against a separate grammar, on every one-token and one-character change to a set of sample lines (src/grammar.tests) |
-| Which exports are refused, as for a missing label or an undeclared variable | Against a separate statement of the format, on exports with lines added, moved or dropped (src/refusals.tests) |
+| Which exports are refused, as for a missing label, an undeclared variable or a `resume` with no pause | Against a separate statement of the format, on exports with lines added, moved or dropped (src/refusals.tests) |
 | Which message an incomplete export gets, with its name and line, and that a variable or a label doesn't count as a collector | Against a model, on small exports that are often incomplete (src/sketches.tests) |
-| The rest of the report: its wording, warnings and summary, the order within a function, that each hazard comes once, and that paths and chains are the shortest | Against a slow model, on random exports of up to three files that use every kind of line (src/model.tests) |
+| The rest of the report: its wording, warnings and summary, the order within a function, that each hazard and error comes once, and that paths and chains are the shortest | Against a slow model, on random exports of up to three files that use every kind of line (src/model.tests) |
+| That a "not paused" path is chosen as an unprotected one is | By swapping pauses for registrations in random functions (src/report.tests) |
 | Other error messages, exit code 3, large exports and how time grows | By examples, and the scripts in test/ |
 
 That a loaded program's indexes are in range is checked at run time. The proofs don't show that a
