@@ -40,9 +40,9 @@ There are none.
 - An "unprotected" or "not paused" path has the fewest statements, and one from the entry counts the
   function's header and each `ptr` parameter too. In a tie, the first `unregister` or `resume` wins,
   and the entry comes last.
-- The chain of calls is the shortest to a collector. Only if there's none is it to an unknown function.
-  Below the hazard's own call, it shows each function's first call of the next that can run and
-  isn't paused.
+- The chain of calls is the shortest to a collector. Only if there's none is it to an unknown
+  function. Below the hazard's own call, it shows each function's first call of the next that can
+  run and isn't paused.
 - Code that can't be reached from a function's first block is ignored, calls included. So a `pause`
   there excuses no `resume`.
 - A `resume` is accepted if even one path gets to it paused. On the others it does nothing.

@@ -153,26 +153,27 @@ what it leaves out, such as an object in an `int` or a callee that assigns its c
   in a `needs_pause` function. Paths may loop any number of times (src/pause_rules.stet).
 - A function is marked as one that may collect exactly when unpaused calls that can run lead from it
   to a collector or an unknown function, or it is one.
-- A call is found to be a hazard for a pointer exactly when it's to such a function and isn't paused,
-  some path gets to it with the pointer unregistered, some path gets to it with an object in the
-  pointer, and some path goes on to use the pointer before overwriting it (src/hazard_rules.stet).
+- A call is found to be a hazard for a pointer exactly when it's to such a function and isn't
+  paused, some path gets to it with the pointer unregistered, some path gets to it with an object in
+  the pointer, and some path goes on to use the pointer before overwriting it
+  (src/hazard_rules.stet).
 - If any run would use a pointer that the collector has moved, the call that moved it is among those
   hazards (src/moved_pointers.stet). That takes `needs_pause` functions to run with collection off.
 - A call is found to be an error exactly when it can run, isn't paused, and names a `needs_pause`
   function. If there's no error, calls by name never lead from an ordinary function into such a
   function unless one of the callers has a pause in force (src/call_stacks.stet).
 - A finished report has an entry for every hazard of every pointer in every function, which names
-  its file, line, function and pointer, and one for every error, which names its file, line, function
-  and callee. No such entry is made for any other call. Passing the entries on to standard output is
-  only tested.
+  its file, line, function and pointer, and one for every error, which names its file, line,
+  function and callee. No such entry is made for any other call. Passing the entries on to standard
+  output is only tested.
 - A check exits with 0 only if there's no hazard or error, and so neither of those harms can happen.
   It exits with 1 only if there's a hazard or an error. Neither code is given if the input was
   refused or output was lost.
-- The paths that are found for a hazard or an error, each given by its ends and its jumps, are really
-  in the program. A hazard's "not paused" path is found exactly when some other path is paused. The
-  chain of calls is real too, and has no paused call. The line that's looked up for each call further
-  down the chain is the first such call that can run and isn't paused. Putting these into words is
-  only tested.
+- The paths that are found for a hazard or an error, each given by its ends and its jumps, are
+  really in the program. A hazard's "not paused" path is found exactly when some other path is
+  paused. The chain of calls is real too, and has no paused call. The line that's looked up for each
+  call further down the chain is the first such call that can run and isn't paused. Putting these
+  into words is only tested.
 - The functions are sorted by file name, and then by line. That the report keeps to this order is
   only tested.
 

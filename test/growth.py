@@ -1,7 +1,7 @@
 #!/usr/bin/env python3
 # The built program, $PROGRAM, should take time in step with what it reads and prints, wherever the
-# hazards, errors and other lines are. Each export here has one pointer, since many in one function do
-# cost more (README.md).
+# hazards, errors and other lines are. Each export here has one pointer, since many in one function
+# do cost more (README.md).
 import itertools
 import os
 import resource
@@ -47,7 +47,9 @@ def one_function(start, call, ending, filled):
             yield line
 
 
-places = ["first block", "before the calls", "after the calls", "last block", "other block", "callee"]
+places = [
+    "first block", "before the calls", "after the calls", "last block", "other block", "callee"
+]
 without_pauses = itertools.product(
     ["use n", "register p; unregister p"],
     ["call g(n)", "call g(p)"],
