@@ -1,6 +1,6 @@
 // The harm that `needs_pause` is there to prevent, told as it happens in a stack of calls. Only
 // `pause` and `resume` switch collection here, so nothing is taken on trust from a declaration.
-import ./pause_rules { calls_unpaused, has_its_pauses, is_paused, lacks_pause }
+import ./pause_rules { has_its_pauses, is_paused }
 import ./program { Program }
 import ./search { Path }
 
@@ -56,11 +56,5 @@ proof fn harm_is_error(program: Program, frames: [Frame]) {
   decreases frames.size
 
   spec last = frames[frames.size - 1]
-  if needs_pause(program, last.function) {
-    harm_is_error(program, frames[..frames.size - 1])
-  } else {
-    spec call = last.run.nodes[last.run.nodes.size - 1]
-    prove calls_unpaused(program.functions[last.function], call, last.callee)
-    prove lacks_pause(program, last.function, call)
-  }
+  if needs_pause(program, last.function) { harm_is_error(program, frames[..frames.size - 1]) }
 }

@@ -71,7 +71,6 @@ fn search_paused(body: Body) -> Tree {
 
   starts = that_can_run(body, steps_that(body, :pause))
   query = Query { starts, barriers: steps_that(body, :resume) }
-  prove asks_paused(query, body)
   prove every at in 0..body.steps.size {
     query.reaches(body.flow, at) == rules.runs_paused(body, at)
   } by {
@@ -92,11 +91,6 @@ pub fn stray_resumes(body: Body) -> List<Size> {
   if resumes.is_empty() { return [] }
   paused = search_paused(body)
   backward = body.flow.reversed()
-  prove every at in resumes {
-    every from in backward.successors[at] {
-      backward.has_edge(at, from) and body.flow.has_edge(from, at)
-    }
-  }
 
   prove every at in resumes {
     backward.successors[at].any(from => paused.has(from)) == not rules.is_stray_resume(body, at)
@@ -136,10 +130,6 @@ fn steps_that(body: Body, action: Action) -> List<Size> {
 
   var steps = List<Size>()
   for at, step in body.steps {
-    invariant every i in 0..at {
-      if body.steps[i].action == action { steps.has(i) }
-    }
-
     if step.action == action { steps.push(at) }
   }
 

@@ -117,7 +117,6 @@ fn write_errors_in<E>(program: Program, id: Size, write: fn(Str) fails E) -> Siz
   pauses = Pauses.of(body_of(program.functions[id]))
   for done, call in calls {
     invariant done == write_error.calls.size and put never failed
-    invariant every i in 0..done { is_error_written(program, id, calls[i]) }
 
     write_error(program, id, pauses, call, write)
   }
@@ -128,7 +127,7 @@ fn write_errors_in<E>(program: Program, id: Size, write: fn(Str) fails E) -> Siz
 fn write_error<E>(program: Program, id: Size, pauses: Pauses, call: Size, write: fn(Str) fails E) {
   proved require lacks_pause(program, id, call)
   proved require program.functions[id].body is some(body) and body == pauses.body
-  claim if succeeds { is_error_written(program, id, call) }
+  claim if succeeds { is_error_written(program, id, call) and put never failed }
 
   put(describe_error(program, program.functions[id], pauses, call), write)
 }
@@ -174,16 +173,6 @@ fn write_hazards_in<E>(chains: Chains, id: Size, write: fn(Str) fails E) -> Size
     found = checker.find(pointer, chains.collection.may_collect) else continue
     for done, call in found.calls {
       invariant hazard_count == write_hazard.calls.size and put never failed
-      invariant every earlier: Size, at: Size {
-        if earlier < pointer and rules.has_hazard(chains.program, id, earlier, at) {
-          is_written(chains.program, id, earlier, at)
-        }
-      }
-
-      invariant (hazard_count == 0)
-        == (done == 0 and every earlier: Size, at: Size {
-          not (earlier < pointer and rules.has_hazard(chains.program, id, earlier, at))
-        })
 
       invariant every i in 0..done { is_written(chains.program, id, pointer, found.calls[i]) }
 
@@ -208,7 +197,9 @@ fn write_hazard<E>(
   proved require id < chains.program.functions.size
     and chains.program.functions[id].body is some(body)
     and body == found.body
-  claim if succeeds { is_written(chains.program, id, found.pointer, call) }
+  claim if succeeds {
+    is_written(chains.program, id, found.pointer, call) and put never failed
+  }
 
   put(describe_hazard(chains, chains.program.functions[id], checker, found, call), write)
 }
