@@ -20,6 +20,10 @@ There are none.
     `needs_pause` function.
 11. A check never passes while a `needs_pause` function can be called by name with collection on.
 12. No chain goes through a paused call, and each "not paused" path is really in my code.
+13. A path ends at a call by name of a `noreturn` function, in these rules too. No path that a
+    report shows goes on past one.
+14. An export with no `noreturn` declaration gets the report that it would if every call returned,
+    and pays no time for the feature.
 
 ## Other rules
 - The export format is the one in README.md, so a number with a suffix, such as `10u`, is refused.
@@ -45,15 +49,20 @@ There are none.
   run and isn't paused.
 - Code that can't be reached from a function's first block is ignored, calls included. So a `pause`
   there excuses no `resume`.
-- A `resume` is accepted if even one path gets to it paused. On the others it does nothing.
+- A `resume` is accepted if even one path gets to it paused. On the others it does nothing. For this
+  alone, every call is taken to return.
 - A `needs_pause` function that has a body never counts as one that may collect. So an unpaused call
   of it is an error, but no hazard.
 - A parameter begins unregistered and holding an object, whatever its caller has registered. A local
   begins with no object. Any assignment but a plain `x = null` may give it one.
 - Passing a pointer to a call isn't a use after that call. The callee has to protect its own copy.
-- Every call is assumed to return.
+- `noreturn` is taken on trust, even if the function's exported body gets to a `return`. It's never
+  inferred, so a function that only calls `abort` is assumed to return unless it's declared too.
+- `noreturn` only ends paths. It doesn't make a function known or safe, and its place in the input
+  changes neither which chain is shown nor which missing collector is named.
 - A function may be defined only once, and declared as only one of `collector`, `nogc` and
   `needs_pause`. A clash is given at the later declaration, with the words in that order.
+  `noreturn` goes with any of them.
 - Only the first mistake that's found in the input is reported. A jump to a missing block is found
   at its function's `}`, and after that, the first `resume` that has no pause to end.
 - A file may begin with a byte-order mark, and only a comment may have bytes that aren't UTF-8.
