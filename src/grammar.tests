@@ -9,7 +9,7 @@ const binary_operators: List<Text> = [
 
 const keywords: List<Text> = [
   "collector", "nogc", "function", "ptr", "int", "call", "use", "register", "unregister", "goto",
-  "branch", "to", "return", "null", "pause", "resume", "needs_pause",
+  "branch", "to", "return", "null", "pause", "resume", "needs_pause", "noreturn",
 ]
 
 const marks: List<Text> = ["=", ".", ",", ":", "(", ")", "\{", "}", "*", "-", "!"]
@@ -151,6 +151,7 @@ pub fn meaning_of(line: Str) -> Line? {
     ["collector", ..] if is_list => :collectors(names)
     ["nogc", ..] if is_list => :never_collect(names)
     ["needs_pause", ..] if is_list => :need_pause(names)
+    ["noreturn", ..] if is_list => :never_return(names)
     ["ptr", ..] if is_list => :variables(names.map(name => Variable { kind: :ptr, name }))
     ["int", ..] if is_list => :variables(names.map(name => Variable { kind: :int, name }))
     ["function", name, .., "\{"] if is_name(name) => header_of(name, tokens[2..tokens.size - 1])
@@ -167,6 +168,7 @@ const samples = """
   collector a, b, c
   nogc a, b, c
   needs_pause a, b, c
+  noreturn a, b, c
   function f() \{
   function f(ptr a, int b, ptr c) \{
   }
@@ -238,8 +240,9 @@ test "every sample with one character added, changed or dropped, or cut short" {
 test "a long list or value keeps all of its names" {
   names = List.filled_by(300, i => "a{i}")
   list = names.join(", ")
+  start = each("ptr", "int", "nogc", "collector", "needs_pause", "noreturn", "use", "branch a to")
   lines: List<Text> = [
-    "{each("ptr", "int", "nogc", "collector", "needs_pause", "use", "branch a to")} {list}",
+    "{start} {list}",
     "a = call f({list})",
     "function f(ptr {names.join(", ptr ")}) \{",
     "return {names.join(" + ")}",

@@ -10,7 +10,12 @@ part proofs/loader
 // What's wrong with the file that's being loaded.
 pub data Problem { line: Int, message: Text }
 
-pub type Loader { functions: List<Function> = [], function_ids: Map<Text, Size> = Map() }
+// A `noreturn` declaration gives no name an id, since the order of the ids breaks ties.
+pub type Loader {
+  functions: List<Function> = [],
+  function_ids: Map<Text, Size> = Map(),
+  never_return: Set<Text> = Set(),
+}
   // Each name stands for one function.
   claim every id, function in @functions { @function_ids.get(function.name) == id }
   claim every name, id in @function_ids { id < @functions.size and @functions[id].name == name }
@@ -46,11 +51,30 @@ pub fn Loader.add_file(edit self, file: Str, text: Str) {
   }
 }
 
+// Paths are ended only now, since a `noreturn` may come after the calls that it applies to.
 pub fn Loader.finish(take self) -> Program {
-  claim result.functions == old @functions
+  claim result.functions.size == (old @functions).size
+  claim every id, function in result.functions { (old self).is_finished_as(id, function) }
+
+  if not @never_return.is_empty() {
+    never_returns = @functions.map(function => @never_return.has(function.name))
+    for edit function in @functions {
+      if edit function.body is some(body) { body.flow = flow_ending_at(never_returns, body) }
+    }
+  }
 
   // allow(slow-guard): The callees are checked once, for the whole program.
   Program { functions: take @functions }
+}
+
+// The body's flow, with no edge out of a call that never returns. There's a flag for each function.
+fn flow_ending_at(never_returns: [Bool], body: Body) -> Graph {
+  var successors = copy body.flow.successors
+  for at, step in body.steps {
+    if step.action is :call(callee, _) and never_returns[callee] { successors[at].clear() }
+  }
+
+  Graph { successors }
 }
 
 // Returns the function that this line begins, if it begins one.
@@ -62,6 +86,7 @@ fn Loader.add_outside(edit self, parsed: Line, file: Str, line: Int) -> Draft? {
       :collectors(names) => result is none and @declares(names, :collector)
       :never_collect(names) => result is none and @declares(names, :nogc)
       :need_pause(names) => result is none and @declares(names, :needs_pause)
+      :never_return(names) => result is none and every name in names { @never_return.has(name) }
       :function(name, parameters) => {
         result is some(draft)
           and draft.function < @functions.size
@@ -78,6 +103,7 @@ fn Loader.add_outside(edit self, parsed: Line, file: Str, line: Int) -> Draft? {
     :collectors(names) => for name in names { @declare(name, :collector, file, line) }
     :never_collect(names) => for name in names { @declare(name, :nogc, file, line) }
     :need_pause(names) => for name in names { @declare(name, :needs_pause, file, line) }
+    :never_return(names) => for name in names { @never_return.add(name) }
     :function(name, parameters) => {
       function = @id_of(name)
       if @functions[function].body is some(body) {
@@ -114,7 +140,8 @@ fn Loader.add_inside(edit self, edit draft: Draft, parsed: Line, line: Int) {
           and draft.ends_with(statement, line, @functions)
       }
       :end => @functions[draft.function].body is some(body) and draft.is_finished_as(body)
-      :collectors(_) | :never_collect(_) | :need_pause(_) | :function(_, _) => false
+      :collectors(_) | :never_collect(_) | :need_pause(_) | :never_return(_) | :function(_, _) =>
+        false
     }
   }
 
@@ -127,7 +154,7 @@ fn Loader.add_inside(edit self, edit draft: Draft, parsed: Line, line: Int) {
       draft.add_statement(statement, callee, line)
     }
     :end => @functions[draft.function].body = draft.finish(line)
-    :collectors(_) | :never_collect(_) | :need_pause(_) | :function(_, _) => {
+    :collectors(_) | :never_collect(_) | :need_pause(_) | :never_return(_) | :function(_, _) => {
       fail Problem { line, message: "expected the `}` of the function above" }
     }
   }

@@ -28,6 +28,13 @@ test "a function becomes steps and edges" {
   expect body.flow.successors == [[1], [2], [3], [4], [2, 5], []]
 }
 
+test "no edge leads on from a call of a noreturn function, wherever it's declared" {
+  function = "function f(ptr a, int die) [; top:; call *die(); a = call die(); call g(); return; ]"
+  loaded =
+    load(if each(true, false) { "noreturn die; {function}" } else { "{function}; noreturn die" })
+  expect (try loaded.functions[0].body).flow.successors == [[1], [2], [3], [], [5], []]
+}
+
 test "files share their functions, but not their definitions" {
   var loader = Loader.new()
   loader.add_file("a.ir", expand("function f() [; top:; call g(); return; ]"))
@@ -76,6 +83,15 @@ test "a resume with no pause is found at the function's end, after a missing blo
   expect problem_inside("resume; return; ]; return") == "3: there's no pause to resume"
 }
 
+test "the format is checked as if every call returned" {
+  start = "noreturn die; function f(int n) [; top:"
+  expect problem("{start}; call die(); ]")
+    == "5: the block above has to end with `goto`, `branch` or `return`"
+  expect problem("{start}; call die(); resume; return; ]") == "5: there's no pause to resume"
+  expect problem("{start}; branch n to a, b; a:; pause; call die(); goto b; b:; resume; return; ]")
+    == "accepted"
+}
+
 test "a variable is declared once, before it's used" {
   expect problem_inside(each("use b", "b = a", "b = null", "b = call g()", "unregister b"))
     == "3: `b` hasn't been declared `ptr` or `int`"
@@ -91,6 +107,14 @@ test "declarations may repeat, but not disagree" {
     == "2: `f` is declared both `collector` and `needs_pause`"
   expect problem(each("nogc f; needs_pause f", "needs_pause f; nogc f"))
     == "2: `f` is declared both `nogc` and `needs_pause`"
+}
+
+test "noreturn may repeat, and goes with any other declaration, outside a function" {
+  other = each("collector", "nogc", "needs_pause", "noreturn")
+  expect problem("noreturn f, f; {other} f; noreturn f") == "accepted"
+  expect problem("nogc f; noreturn f; collector f")
+    == "3: `f` is declared both `collector` and `nogc`"
+  expect problem_inside("noreturn g") == "3: expected the `}` of the function above"
 }
 
 test "a syntax error has its line and column" {

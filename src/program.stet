@@ -28,6 +28,7 @@ pub type Declaration = collector | nogc | needs_pause
 pub data Place { file: Text, line: Int }
 
 // A run begins at step 0, and goes on along the edges of `flow`. None of them leads back to step 0.
+// Once the program is loaded, none leads on from a call of a `noreturn` function.
 pub data Body {
   file: Text,
   pointers: List<Text>,

@@ -69,9 +69,12 @@ fn is_function(lines: [Line]) -> Bool {
     and resumes_have_pauses(code)
 }
 
+fn is_declaration(line: Line) -> Bool {
+  line is :collectors(_) | :never_collect(_) | :need_pause(_) | :never_return(_)
+}
+
 fn is_file(lines: [Line]) -> Bool {
-  start = lines.find_where(line => line is not :collectors(_) | :never_collect(_) | :need_pause(_))
-    else return true
+  start = lines.find_where(line => not is_declaration(line)) else return true
   rest = lines[start..]
   end = rest.find_where(line => line is :end) else return false
   is_function(rest[..end]) and is_file(rest[end + 1..])
@@ -117,6 +120,8 @@ const strays = """
   needs_pause h
   needs_pause z, g
   needs_pause gc
+  noreturn z
+  noreturn f, g, gc
   function f() \{
   function z(ptr p, int p) \{
   function z() \{

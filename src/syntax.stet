@@ -13,6 +13,7 @@ pub type Line =
   | collectors(List<Str>)
   | never_collect(List<Str>)
   | need_pause(List<Str>)
+  | never_return(List<Str>)
   | function(name: Str, parameters: List<Variable>)
   | variables(List<Variable>)
   | label(Str)
@@ -69,6 +70,7 @@ fn read_line(edit scanner: Scanner) -> Line {
     "collector" => :collectors(read_names(edit scanner))
     "nogc" => :never_collect(read_names(edit scanner))
     "needs_pause" => :need_pause(read_names(edit scanner))
+    "noreturn" => :never_return(read_names(edit scanner))
     "function" => read_header(edit scanner)
     "call" => :statement(read_call(edit scanner))
     "use" => :statement(Statement { reads: read_names(edit scanner) })

@@ -13,6 +13,7 @@ test "declarations and the lines around statements" {
   expect parse("collector gc, minor_gc") == :collectors(["gc", "minor_gc"])
   expect parse("nogc _Z3len$1 # safe") == :never_collect(["_Z3len$1"])
   expect parse("needs_pause link, needs_pause") == :need_pause(["link", "needs_pause"])
+  expect parse("noreturn abort, noreturn") == :never_return(["abort", "noreturn"])
   expect parse("function f() \{") == :function("f", [])
   expect parse("function f(ptr a, int n) \{")
     == :function("f", [Variable { kind: :ptr, name: "a" }, Variable { kind: :int, name: "n" }])
@@ -61,6 +62,7 @@ test "a keyword can be a name" {
   expect parse("return:") == :label("return")
   expect parse("pause:") == :label("pause")
   expect statement("needs_pause.next = 0") == Statement { reads: ["needs_pause"] }
+  expect statement("noreturn.next = 0") == Statement { reads: ["noreturn"] }
   expect statement("resume = pause") == Statement { reads: ["pause"], action: :assign("resume") }
 }
 

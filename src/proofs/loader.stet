@@ -15,14 +15,45 @@ spec fn Loader.declares(self, names: [Str], declaration: Declaration) -> Bool {
 // Whether this line has changed no declaration or body but those that it gives. `open` is the
 // function that the line is in.
 spec fn Loader.keeps_others(self, earlier: Loader, parsed: Line, open: Size?) -> Bool {
-  earlier.functions.size <= @functions.size and every id, function in @functions {
-    before = earlier.functions.get(id) else Function { name: function.name }
-    function.name == before.name
-      and (function.declared == before.declared
-        or (parsed is :collectors(names) | :never_collect(names) | :need_pause(names)
-          and names.has(function.name)))
-      and (function.body == before.body or (parsed is :end and open == id))
-  }
+  earlier.functions.size <= @functions.size
+    and every name in earlier.never_return { @never_return.has(name) }
+    and every name in @never_return {
+      earlier.never_return.has(name) or (parsed is :never_return(names) and names.has(name))
+    }
+    and every id, function in @functions {
+      before = earlier.functions.get(id) else Function { name: function.name }
+      function.name == before.name
+        and (function.declared == before.declared
+          or (parsed is :collectors(names) | :never_collect(names) | :need_pause(names)
+            and names.has(function.name)))
+        and (function.body == before.body or (parsed is :end and open == id))
+    }
+}
+
+// Whether this is the function that was loaded, less just the edges out of calls that never return.
+spec fn Loader.is_finished_as(self, id: Int, function: Function) -> Bool {
+  loaded = @functions.get(id) else return false
+  written = loaded.body else return function == loaded
+  function == Function { ..loaded, body: function.body }
+    and function.body is some(body)
+    and body.file == written.file
+    and body.pointers == written.pointers
+    and body.labels == written.labels
+    and body.steps == written.steps
+    and every at, step in written.steps {
+      if @never_returns_from(step) {
+        body.flow.successors[at].is_empty()
+      } else {
+        body.flow.successors[at] == written.flow.successors[at]
+      }
+    }
+}
+
+// Whether the step calls a function by a name that's declared `noreturn`.
+spec fn Loader.never_returns_from(self, step: Step) -> Bool {
+  step.action is :call(id, _)
+    and @functions.get(id) is some(callee)
+    and @never_return.has(callee.name)
 }
 
 spec fn Draft.declares(self, variables: [Variable]) -> Bool {
