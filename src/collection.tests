@@ -46,6 +46,18 @@ test "a needs_pause function can't collect if it has a body, and is unknown if i
   expect chain_of_f(calling("f", "g") + "needs_pause g") == "f g"
 }
 
+test "a noreturn call may collect, but no call after it counts" {
+  expect chain_of_f(calling("f", "die gc") + "noreturn die") == "f die"
+  expect chain_of_f(calling("f", "die gc") + "noreturn die; nogc die") == ""
+  expect chain_of_f(calling("f", "die") + calling("die", "gc") + "noreturn die") == "f die gc"
+}
+
+test "a noreturn declaration doesn't change which of two chains is shown" {
+  functions = calling("f", "g h") + calling("g", "gc") + calling("h", "gc")
+  declared = "noreturn {each("f", "h", "gc")}; "
+  expect chain_of_f(declared + functions) == chain_of_f(functions)
+}
+
 test "the chain is the shortest that ends at a collector" {
   deep = calling("g", "h") + calling("h", "gc")
   expect chain_of_f(calling("f", "g h") + deep) == "f h gc"

@@ -448,3 +448,174 @@ test "a function's errors come between its warning and its hazards" with scenari
     expect run_command("order.ir") == CommandResult { exit_code: 1, stdout }
   })
 }
+
+test "a path that has ended doesn't count against a registration" with scenarios {
+  stdout = "0 hazards in 1 function, of which 1 may collect\n"
+  input = expand(
+    "collector gc; noreturn fatal, never_mentioned; function item_at(ptr list, int i) [; "
+      + "top:; register list; branch i < list.size to ok, bad; bad:; unregister list; "
+      + "call fatal(i); goto ok; ok:; call gc(); unregister list; return list.first; ]"
+  )
+  with_tool(() => {
+    expect run_command("", input: input) == CommandResult { stdout }
+  })
+}
+
+test "a noreturn call uses its arguments, and its callee's body is checked" with scenarios {
+  stdout = """
+    vm.ir:5: hazard in check: `v` is held across a call to gc
+      unprotected since entry: top -> bad
+      used later at line 6: bad
+      calls that lead to a collection:
+        vm.ir:5: check calls gc, the collector
+
+    vm.ir:14: hazard in fatal: `what` is held across a call to format
+      unprotected since entry: top
+      used later at line 15: top
+      calls that lead to a collection:
+        vm.ir:14: fatal calls format
+        vm.ir:21: format calls gc, the collector
+
+    2 hazards in 3 functions, of which 3 may collect
+
+    """
+  with_tool(() => {
+    write_file(
+      "vm.ir",
+      expand(
+        "function check(ptr v) [; top:; branch v.tag to ok, bad; bad:; call gc(); "
+          + "call fatal(v); goto ok; ok:; return v; ]; function fatal(ptr what) [; ptr text; "
+          + "top:; text = call format(); call print(text, what); call abort(); return; ]; "
+          + "function format() [; top:; call gc(); return 1; ]"
+      ),
+    )
+    write_file(
+      "decls.ir",
+      expand("collector gc; nogc print, abort; noreturn abort, fatal; noreturn fatal"),
+    )
+    expect run_command("vm.ir decls.ir") == CommandResult { exit_code: 1, stdout }
+  })
+}
+
+test "code after a noreturn call is ignored" with scenarios {
+  stdout = "0 hazards in 2 functions, of which 0 may collect\n"
+  with_tool(() => {
+    write_file(
+      "dead.ir",
+      expand(
+        "collector gc; nogc abort, unsupported; needs_pause link; noreturn abort; "
+          + "function unsupported(ptr p) [; top:; call abort(); call gc(); call link(p); "
+          + "return p; ]; function caller(ptr p) [; top:; call unsupported(p); return p; ]"
+      ),
+    )
+    expect run_command("dead.ir") == CommandResult { stdout }
+  })
+}
+
+test "an ended path doesn't count against a pause, but its call may need one" with scenarios {
+  stdout = """
+    build.ir:10: error: build calls dump_and_exit, which needs a pause
+      not paused since line 9: bad
+
+    0 hazards in 1 function, of which 1 may collect; 1 unpaused call
+
+    """
+  with_tool(() => {
+    write_file(
+      "build.ir",
+      expand(
+        "collector gc; needs_pause dump_and_exit; noreturn dump_and_exit; "
+          + "function build(ptr p, int n) [; top:; pause; branch n to fill, bad; bad:; resume; "
+          + "call dump_and_exit(p); goto fill; fill:; call gc(); resume; return p; ]"
+      ),
+    )
+    expect run_command("build.ir") == CommandResult { exit_code: 1, stdout }
+  })
+}
+
+test "the paths that are shown go around noreturn calls" with scenarios {
+  stdout = """
+    paths.ir:16: hazard in f: `p` is held across a call to gc
+      unprotected since entry: top -> one -> two -> grow
+      used later at line 25: grow -> three -> done
+      calls that lead to a collection:
+        paths.ir:16: f calls gc, the collector
+
+    1 hazard in 1 function, of which 1 may collect
+
+    """
+  with_tool(() => {
+    write_file(
+      "paths.ir",
+      expand(
+        "collector gc; nogc abort; noreturn abort; function f(ptr p, int n) [; top:; "
+          + "branch n to bad, one; bad:; call abort(); goto grow; one:; goto two; two:; "
+          + "n = n + 1; goto grow; grow:; call gc(); branch n to worse, three; worse:; "
+          + "call abort(); return p; three:; n = n + 1; goto done; done:; return p; ]"
+      ),
+    )
+    expect run_command("paths.ir") == CommandResult { exit_code: 1, stdout }
+  })
+}
+
+test "any other call is assumed to return, and noreturn is still a name" with scenarios {
+  stdout = """
+    names.ir:10: hazard in f: `noreturn` is held across a call to noreturn
+      unprotected since entry: top
+      used later at line 11: top
+      calls that lead to a collection:
+        names.ir:10: f calls noreturn
+        names.ir:5: noreturn calls panic, the collector
+
+    names.ir:13: hazard in f: `noreturn` is held across a call to *panic
+      unprotected since entry: top
+      used later at line 14: top
+      calls that lead to a collection:
+        names.ir:13: f calls *panic, which is unknown and assumed to collect
+
+    2 hazards in 2 functions, of which 2 may collect
+
+    """
+  with_tool(() => {
+    write_file(
+      "names.ir",
+      expand(
+        "collector panic; noreturn panic; function noreturn() [; noreturn:; call panic(); "
+          + "return; ]; function f(ptr noreturn, int panic) [; top:; call noreturn(); "
+          + "use noreturn; noreturn = 1; call *panic(); return noreturn; ]"
+      ),
+    )
+    expect run_command("names.ir") == CommandResult { exit_code: 1, stdout }
+  })
+}
+
+test "a resume after a noreturn call still needs a pause" with scenarios {
+  with_tool(() => {
+    write_file(
+      "stray.ir",
+      expand(
+        "collector gc; noreturn abort; function f() [; top:; call gc(); call abort(); "
+          + "resume; return; ]"
+      ),
+    )
+    expect run_command("stray.ir") == refusal("stray.ir:7: there's no pause to resume")
+  })
+}
+
+test "a noreturn declaration doesn't change which missing collector is given" with scenarios {
+  input = expand("noreturn old; collector young, old; function f() [; top:; return; ]")
+  with_tool(() => {
+    expect run_command("", input: input)
+      == refusal("<stdin>:2: the collector `young` is neither defined nor called")
+  })
+}
+
+test "a collector that's called only after a noreturn call counts as called" with scenarios {
+  input = expand(
+    "collector gc; nogc die; noreturn die; function f() [; top:; call die(); call gc(); return; ]"
+  )
+  with_tool(() => {
+    expect run_command("", input: input)
+      == CommandResult { stdout: "0 hazards in 1 function, of which 0 may collect\n" }
+  })
+}
