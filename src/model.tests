@@ -80,7 +80,7 @@ fn Definition.distances_from(self, first: Int, is_last: fn(Row) -> Bool) -> Map<
 
 // How many rows after the call is the nearest use of the value that the pointer has there.
 fn Definition.distance_to_use(self, pointer: Str, call: Int) -> Int? {
-  if @rows[call].writes == pointer { return none }
+  if @rows[call].writes == pointer or @rows[call].never_returns { return none }
   distances = @distances_from(call + 1, row => row.writes == pointer)
   (try distances.entry_list().first_where(entry => @rows[entry.key].reads.has(pointer))).value + 1
 }
@@ -111,6 +111,7 @@ fn Definition.rows_along(self, labels: Str, first: Int, last: Int) -> List<Int> 
   expect @rows[first].block == blocks[0]
   var path: List<Int> = [first], at = first, entered = 1
   while at != last or entered < blocks.size {
+    expect not @rows[at].never_returns
     if @rows[at].jumps_to is some(targets) {
       expect targets.has(blocks[entered])
       at = @block_starts[blocks[entered]]
@@ -277,8 +278,7 @@ pub fn expect_report(export: Export, text: Str) -> Counts {
   counts
 }
 
-fn checked_report(seed: u64) -> Text {
-  export = random_export(seed)
+fn checked_report(export: Export) -> Text {
   var loader = Loader.new(), text = ""
   for file in export.files { loader.add_file(file.name, file.text()) }
   counts = report.write_report(loader.finish(), piece => text.add(piece))
@@ -287,11 +287,15 @@ fn checked_report(seed: u64) -> Text {
 }
 
 test "the report has just the model's hazards, and its paths are real and shortest" (seed: u64) {
-  _ = checked_report(seed)
+  _ = checked_report(random_export(seed))
+}
+
+test "with noreturn, the report is still the model's, and no path goes on past one" (seed: u64) {
+  _ = checked_report(random_export(seed).with_noreturn(seed))
 }
 
 test "random exports lead to every kind of report" {
-  reports = List.filled_by(300, seed => checked_report(u64(seed)))
+  reports = List.filled_by(300, seed => checked_report(random_export(u64(seed))))
   expect reports.count(text => not text.contains("hazard in")) >= 10
   expect reports.count(text => text.count(": hazard in ") > 3) >= 10
   expect reports.count(text => text.count("\na.ir:") > 0 and text.count("\nb.ir:") > 0) >= 10
@@ -309,4 +313,15 @@ test "random exports lead to every kind of report" {
     "unpaused calls",
   ]
   expect phrases.filter(phrase => reports.count(text => text.contains(phrase)) < 10) == []
+}
+
+test "noreturn often changes a random export's report, and leaves paths to show" {
+  var changed = 0
+  for seed in 0..300 {
+    export = random_export(u64(seed))
+    text = checked_report(export.with_noreturn(u64(seed)))
+    if text != checked_report(export) and text.contains(" -> ") { changed += 1 }
+  }
+
+  expect changed >= 50
 }

@@ -8,6 +8,7 @@ pub data Row {
   block: Int = 0,
   reads: List<Text> = [],
   callee: Text? = none,
+  never_returns: Bool = false,
   writes: Text? = none,
   is_null: Bool = false,
   registers: Text? = none,
@@ -29,6 +30,7 @@ pub data Definition {
 }
 
 pub fn Definition.next(self, at: Int) -> List<Int> {
+  if @rows[at].never_returns { return [] }
   blocks = @rows[at].jumps_to else return [at + 1]
   blocks.map(block => @block_starts[block])
 }
@@ -265,6 +267,25 @@ pub fn random_export(seed: u64) -> Export {
     )
     export.never_collect.append(add_declaration(edit file, edit rng, "nogc", others))
     export.need_pause.append(add_declaration(edit file, edit rng, "needs_pause", need_pause))
+  }
+
+  export
+}
+
+// Ends each file by declaring some functions `noreturn`, whatever else they're declared. The
+// `resume`s stay, since they're accepted as if every call returned.
+pub fn Export.with_noreturn(take self, seed: u64) -> Export {
+  var export = self, rng = random.new(seed), declared = List<Text>()
+  for edit file in export.files {
+    names = List.filled_by(1 + rng.below(2), _ => pick(edit rng, functions))
+    _ = add_line(edit file.lines, edit rng, "noreturn {names.join(", ")}")
+    declared.append(names)
+  }
+
+  for edit function in export.definitions {
+    for edit row in function.rows {
+      row.never_returns = row.callee is some(callee) and declared.has(callee)
+    }
   }
 
   export

@@ -203,7 +203,7 @@ test "a function can't go on in the next file" {
 
 test "a damaged random export is refused just when it breaks the format" (seed: u64) {
   var rng = random.new(seed)
-  whole = random_export(seed).files.map(file => file.lines)
+  whole = random_export(seed).with_noreturn(seed).files.map(file => file.lines)
   expect is_export(whole)
   spares = whole.flat_map(lines => lines) + strays.lines().map(line => copy line)
   for _ in 0..10 {

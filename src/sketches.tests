@@ -20,6 +20,7 @@ type Item =
   | comment
   | mistake
   | nogc
+  | noreturn(Text)
   | collectors(List<Text>)
   | function(name: Text, how: Mention, mentioned: Text)
 
@@ -29,6 +30,7 @@ fn lines_of(item: Item) -> List<Text> {
     :comment => "# collector gc"
     :mistake => "return"
     :nogc => "nogc never_mentioned"
+    :noreturn(name) => "noreturn {name}"
     :collectors(declared) => "collector {declared.join(", ")}"
     :function(name, how, mentioned) => {
       "function {name}() \{; top:; {how.lines.replace("NAME", mentioned)}; return; }"
@@ -64,11 +66,12 @@ pub fn random_sketches(edit rng: Rng) -> List<Sketch> {
     }
 
     for _ in 0..(if is_empty { 0 } else { 1 + rng.below(4) }) {
-      items.push(match rng.below(24) {
+      items.push(match rng.below(27) {
         0 => :mistake
         1 | 2 => :comment
         3 | 4 => :nogc
         5..=10 => :collectors(List.filled_by(1 + rng.below(2), _ => pick(edit rng, names)))
+        11..=13 => :noreturn(pick(edit rng, names))
         else => {
           how = Mention.all[rng.below(Mention.all.size)]
           :function(undefined.remove(0), how, pick(edit rng, names))
