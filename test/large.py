@@ -65,6 +65,17 @@ def constructors(count):
     yield from (f"b{count}:", "call link(list)", "return list", "}")
 
 
+# Each failed check unregisters the list and calls a `noreturn` function of its own. Only the call
+# after the last `unregister` is a hazard.
+def failed_checks(count):
+    yield from ("function walk(ptr list) {", "top:", "register list", "goto b0")
+    for i in range(count):
+        yield from (f"b{i}:", "call gc()", f"branch list.size to b{i + 1}, bad{i}")
+        yield from (f"bad{i}:", "unregister list", f"call fatal{i}(list)", f"goto b{i + 1}")
+    yield from (f"b{count}:", "unregister list", "call gc()", "return list", "}")
+    yield from (f"noreturn fatal{i}" for i in range(count))
+
+
 report = check(
     "deep calls", deep_calls(100_000), "1 hazard in 100,000 functions, of which 100,000 may collect"
 )
@@ -83,3 +94,5 @@ report = check(
     "1 hazard in 1 function, of which 1 may collect; 1 unpaused call",
 )
 assert report[1] == "  not paused since line 600005: b99999 -> b100000", report[1]
+
+check("failed checks", failed_checks(100_000), "1 hazard in 1 function, of which 1 may collect")
