@@ -2,7 +2,7 @@
 import ./hazard_rules { overwrites }
 import ./pauses
 import ./program { Action, Body, Declaration, Function, Place, Program, Step }
-import ./search { Graph }
+import ./search { Graph, Path }
 import ./syntax { Line, Statement, Variable }
 
 part proofs/loader
@@ -56,6 +56,11 @@ pub fn Loader.finish(take self) -> Program {
   claim result.functions.size == (old @functions).size
   claim every id, function in result.functions { (old self).is_finished_as(id, function) }
 
+  // Each path that a report shows is one of its function's, so none goes on past such a call.
+  claim every function in result.functions {
+    every path: Path { not (old self).goes_past_an_end(function, path.nodes) }
+  }
+
   if not @never_return.is_empty() {
     never_returns = @functions.map(function => @never_return.has(function.name))
     for edit function in @functions {
@@ -69,6 +74,15 @@ pub fn Loader.finish(take self) -> Program {
 
 // The body's flow, with no edge out of a call that never returns. There's a flag for each function.
 fn flow_ending_at(never_returns: [Bool], body: Body) -> Graph {
+  claim result.successors.size == body.steps.size
+  claim every at, step in body.steps {
+    if step.action is :call(callee, _) and never_returns.get(callee) == true {
+      result.successors[at].is_empty()
+    } else {
+      result.successors[at] == body.flow.successors[at]
+    }
+  }
+
   var successors = copy body.flow.successors
   for at, step in body.steps {
     if step.action is :call(callee, _) and never_returns[callee] { successors[at].clear() }

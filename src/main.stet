@@ -26,6 +26,11 @@ data BadInput { message: Text }
 fn load(files: [cli.File]) -> Program {
   claim if succeeds { defines_a_function(result) and has_its_collectors(result) }
 
+  // The program is as the loader finished it, with its paths ended at `noreturn` calls.
+  claim if succeeds {
+    any Loader.finish returned program { identical(program, result) }
+  }
+
   // No file is skipped or empty, and no mistake in one is passed over.
   claim if succeeds {
     every file in files {

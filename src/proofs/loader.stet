@@ -49,6 +49,13 @@ spec fn Loader.is_finished_as(self, id: Int, function: Function) -> Bool {
     }
 }
 
+// Whether this is a path of the function that takes another step after a call that never returns.
+spec fn Loader.goes_past_an_end(self, function: Function, path: [Int]) -> Bool {
+  function.body is some(body)
+    and body.flow.has_path(path)
+    and any i in 0..path.size - 1 { @never_returns_from(body.steps[path[i]]) }
+}
+
 // Whether the step calls a function by a name that's declared `noreturn`.
 spec fn Loader.never_returns_from(self, step: Step) -> Bool {
   step.action is :call(id, _)
