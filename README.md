@@ -34,6 +34,7 @@ There's one item on each line, and `#` begins a comment. Lines end with LF or CR
     collector gc                    # Calling these is a collection.
     nogc length, copy_bytes         # These aren't exported, but never collect.
     needs_pause link                # These may be called only while collection is paused.
+    noreturn abort, fatal           # A path ends at a call of one of these.
 
     function last(ptr list, int n) {
       ptr item                      # Each variable is declared before it's used.
@@ -125,6 +126,31 @@ There are two limits:
 - A function that switches collection on for its caller can't be exported.
 - Nobody checks a call of a `needs_pause` function through a variable, or from outside the export.
 
+## Functions that never return
+
+Every block ends with a jump, even after a call of `abort`. Declare such a function `noreturn`, in
+any file, and a path ends at each call of it by name:
+
+    noreturn fatal
+
+    bad:
+      unregister list
+      call fatal(i)                 # The path ends here, so `list` stays protected at `ok`.
+      goto ok                       # The block still needs its jump.
+
+What could run only after the call is ignored, like any code that can't be reached. The ended path
+doesn't count against a registration or a pause further on, and leads to no later use. But whether a
+`resume` is refused is decided as if every call returned.
+
+The call itself still uses its arguments, may need a pause, and can make its function one that may
+collect. If the callee's body is exported, it's checked as usual. The name may also be declared
+`collector`, `nogc` or `needs_pause`, may be repeated, and needn't be mentioned again. A call
+through a variable, or of any other function, is assumed to return.
+
+**Don't declare a function `noreturn` if it leaves by `longjmp` or an exception.** The export can't
+show where that lands, so hazards from there on could go unreported. Nothing checks that a
+declaration is true.
+
 ## Incomplete exports
 
 What an export leaves out can hide a hazard. So these are refused, with exit code 2, one message and
@@ -149,6 +175,7 @@ and a second collector that nobody declared.
 
 These are proved, for any program once it's loaded. They're about the export, so they can't cover
 what it leaves out, such as an object in an `int` or a callee that assigns its caller's variable.
+They take each `noreturn` on trust: a run or a path ends at such a call.
 - A call that can run counts as paused exactly when a pause is in force on every path to it, or it's
   in a `needs_pause` function. Paths may loop any number of times (src/pause_rules.stet).
 - A function is marked as one that may collect exactly when unpaused calls that can run lead from it
@@ -188,6 +215,9 @@ These are proved of loading:
   resumes just if it says so. A jump leads to just the blocks that it names, and a declaration
   applies to just the functions that it names.
   This is proved a line at a time. That the lines add up to the right program is only tested.
+- Once the lines are in, each call of a name that's declared `noreturn` loses its way on, and
+  nothing else changes. So no path in the loaded program goes on past such a call, and that
+  includes the paths that are found for a hazard or an error.
 
 These are only tested:
 
@@ -198,6 +228,7 @@ These are only tested:
 | Which message an incomplete export gets, with its name and line, and that a variable or a label doesn't count as a collector | Against a model, on small exports that are often incomplete (src/sketches.tests) |
 | The rest of the report: its wording, warnings and summary, the order within a function, that each hazard and error comes once, and that paths and chains are the shortest | Against a slow model, on random exports of up to three files that use every kind of line (src/model.tests) |
 | That a "not paused" path is chosen as an unprotected one is | By swapping pauses for registrations in random functions (src/report.tests) |
+| That `noreturn` doesn't change which chain is shown in a tie, or which missing collector is named | By examples (src/collection.tests), and the model in src/sketches.tests |
 | Other error messages, exit code 3, large exports and how time grows | By examples, and the scripts in test/ |
 
 That a loaded program's indexes are in range is checked at run time. The proofs don't show that a
