@@ -173,51 +173,55 @@ and a second collector that nobody declared.
 
 ## What's proved, and what's tested
 
-These are proved, for any program once it's loaded. They're about the export, so they can't cover
-what it leaves out, such as an object in an `int` or a callee that assigns its caller's variable.
-They take each `noreturn` on trust: a run or a path ends at such a call.
+The proofs are about the export, and not the engine. They can't cover what the export leaves out,
+such as an object in an `int` or a callee that assigns its caller's variable. They also take these
+on trust, so a check can pass wrongly if one is false:
+- Every collector is declared, and a `nogc` function that has no body never collects.
+- A `noreturn` function never returns.
+- No callee ends its caller's pause.
+- A `needs_pause` function is declared by its right name, and runs only with collection off. Its
+  calls by name are checked, but not those through a variable or from outside the export.
+
+These are proved of any export, once it's loaded. Paths may loop any number of times.
 - A call that can run counts as paused exactly when a pause is in force on every path to it, or it's
-  in a `needs_pause` function. Paths may loop any number of times (src/pause_rules.stet).
-- A function is marked as one that may collect exactly when unpaused calls that can run lead from it
-  to a collector or an unknown function, or it is one.
-- A call is found to be a hazard for a pointer exactly when it's to such a function and isn't
-  paused, some path gets to it with the pointer unregistered, some path gets to it with an object in
-  the pointer, and some path goes on to use the pointer before overwriting it
-  (src/hazard_rules.stet).
+  in a `needs_pause` function (src/pause_rules.stet).
+- A function counts as one that may collect exactly when it's a collector or an unknown function, or
+  leads to one by unpaused calls that can run (src/collection.stet).
+- An unpaused call of such a function is a hazard for a pointer exactly when all of these hold, and
+  no other call is one (src/hazard_rules.stet):
+  - Some path gets to the call with the pointer unregistered.
+  - Some path gets to the call with an object in the pointer.
+  - Some path goes on from the call to use the pointer before overwriting it.
 - If any run would use a pointer that the collector has moved, the call that moved it is among those
-  hazards (src/moved_pointers.stet). That takes `needs_pause` functions to run with collection off.
-- A call is found to be an error exactly when it can run, isn't paused, and names a `needs_pause`
-  function. If there's no error, calls by name never lead from an ordinary function into such a
-  function unless one of the callers has a pause in force (src/call_stacks.stet).
-- A finished report has an entry for every hazard of every pointer in every function, which names
-  its file, line, function and pointer, and one for every error, which names its file, line,
-  function and callee. No such entry is made for any other call. Passing the entries on to standard
-  output is only tested.
-- A check exits with 0 only if there's no hazard or error, and so neither of those harms can happen.
-  It exits with 1 only if there's a hazard or an error. Neither code is given if the input was
-  refused or output was lost.
-- The paths that are found for a hazard or an error, each given by its ends and its jumps, are
-  really in the program. A hazard's "not paused" path is found exactly when some other path is
-  paused. The chain of calls is real too, and has no paused call. The line that's looked up for each
-  call further down the chain is the first such call that can run and isn't paused. Putting these
-  into words is only tested.
-- The functions are sorted by file name, and then by line. That the report keeps to this order is
-  only tested.
+  hazards (src/moved_pointers.stet).
+- A call is an error exactly when it can run, isn't paused, and names a `needs_pause` function. If
+  there's no error, calls by name never lead from an ordinary function into a `needs_pause` one with
+  collection on (src/call_stacks.stet).
+- A finished report has an entry for every hazard and every error, and for no other call. Each entry
+  names its file, line and function, and the pointer or the function that needs a pause.
+- A check exits with 0 only if there's no hazard or error, and with 1 only if there is one. It gives
+  neither code if the input was refused or output was lost.
+- The paths that are found for a hazard or an error are really in the export. A hazard gets a "not
+  paused" path exactly when some other path to its call is paused.
+- The chain of calls is real too, and has no paused call. Below the hazard's own call, each line
+  number is that of the caller's first such call that can run and isn't paused.
+- The functions are sorted by file name, and then by line.
+
+Putting the paths and chains into words, keeping the report in that order and passing it to standard
+output are only tested.
 
 These are proved of loading:
 - It succeeds only if every named file was read and isn't empty, and every line was parsed and
-  accepted. The loaded program then defines some function and declares a collector, and each of its
+  accepted. The export then defines some function and declares a collector, and each of its
   collectors is defined or called.
-- It fails only if the input couldn't be read, a file is empty, the loader found a mistake in one,
-  or the loaded program lacks one of those things. What counts as a mistake is only tested.
-- Given what the parser made of a line, the loader keeps just that. A `ptr` becomes a pointer that's
-  checked. A statement reads, overwrites, registers and calls just what it names, and pauses or
-  resumes just if it says so. A jump leads to just the blocks that it names, and a declaration
-  applies to just the functions that it names.
-  This is proved a line at a time. That the lines add up to the right program is only tested.
-- Once the lines are in, each call of a name that's declared `noreturn` loses its way on, and
-  nothing else changes. So no path in the loaded program goes on past such a call, and that
-  includes the paths that are found for a hazard or an error.
+- It fails only if the input couldn't be read, a file is empty or has a mistake, or the export lacks
+  one of those things. What counts as a mistake is only tested.
+- Each line is kept just as it was parsed. A `ptr` becomes a pointer that's checked. A statement
+  reads, overwrites, registers and calls just what it names, and pauses or resumes just if it says
+  so. A jump leads to just the blocks that it names, and a declaration applies to just the functions
+  that it names. That the lines add up to the right program is only tested.
+- `noreturn` ends the paths at calls of the names that it declares, and changes nothing else. So no
+  path that's found for a hazard or an error goes on past such a call.
 
 These are only tested:
 
@@ -236,5 +240,6 @@ check finishes, or rule out a panic, which exits with 101.
 
 Time grows in step with the export and the report, and 100,000 small functions take under a second.
 The exception is a function with thousands of pointers, where it grows as pointers times lines:
-30,000 lines with 5,000 pointers take a second or two, and four times as many take up to 25 seconds.
-The report itself can be large, since each hazard lists all of its blocks and calls.
+30,000 lines with 5,000 pointers take up to about 5 seconds, and four times as many of each can take
+nearly two minutes. The report itself can be large, since each hazard lists all of its blocks and
+calls.
