@@ -54,3 +54,70 @@ These stop the check, or report what can't happen:
     callers.** If `check` calls only `fatal`, which is `noreturn` and unknown, then
     `call check(1); return p` is reported, though no run both collects and uses p. The ticket asks
     for this, but every assertion helper will set it off.
+
+## 2027-01-09, of 64adcbf
+
+**One bug was found, and it's about time:** a very large interpreter loop takes minutes, where
+README.md promises seconds. No wrong report was found.
+
+### Bug: an interpreter that dispatches by computed `goto` takes minutes
+**Input.** Such an interpreter ends each handler with a jump to any handler, which is exported as a
+`branch` to all of them. This script writes one, with a pointer for each of its `n` handlers:
+
+    import sys
+    n = int(sys.argv[1])
+    jump = "branch frame.op to " + ", ".join(f"op{i}" for i in range(n))
+    print("collector gc\nfunction run(ptr frame) {")
+    print("ptr " + ", ".join(f"t{i}" for i in range(n)))
+    print(f"top:\nregister frame\ngoto next\nnext:\n{jump}")
+    for i in range(n):
+        print(f"op{i}:\nt{i} = frame.top\nregister t{i}\ncall gc()\nframe.top = t{i}\n{jump}")
+    print("}")
+
+**The right answer** is "0 hazards", in seconds. README.md says that time "grows as pointers times
+lines", and that "30,000 lines with 5,000 pointers take up to about 5 seconds". NOTES.md allows
+minutes only for tens of thousands of pointers.
+
+**The program** gives that report, but takes 147 s at that size, and a release build is no faster.
+Twice the handlers take eight times as long, where README.md's rule gives four.
+
+| Handlers, and pointers | Lines | Size | Time |
+|-|-|-|-|
+| 256 | 1,545 | 0.5 MB | 0.02 s |
+| 1,000 | 6,009 | 7 MB | 0.9 s |
+| 2,500 | 15,009 | 47 MB | 19 s |
+| 5,000 | 30,009 | 195 MB | 147 s |
+
+The largest takes 1 s if each handler ends with `goto next`, and 4 s if the handlers share one
+pointer, so it isn't just the file's size. Few engines have thousands of handlers, and one with 256
+won't notice. But test/large.py takes 5,000 to be "as large as a real engine's".
+
+### What else was tried
+- `noreturn` against the build from before it (bf25c7d), on 3,000 random exports with up to 40
+  blocks in a function. Each report was, byte for byte, the old build's report on the same export
+  with a `return` after each such call. With no `noreturn`, the two builds agree and are as fast.
+  A release build gave the same reports.
+- How time grows in 22 other shapes, at sizes of 50,000 and 200,000, such as many warnings, errors,
+  collectors, `resume`s, variables and long names. All kept in step but one that no user would have:
+  a call with 400,000 pointer arguments took 3 s.
+- A 4.4 GB export, from a file and a pipe. A file that's replaced or rewritten during the check.
+- Odd arguments, a 3,800-byte path, `..` after a link, `<(…)`, a terminal, sockets, non-blocking
+  pipes, a limit on the report's size, and signals while reading and writing.
+- Comments that end in broken UTF-8, NUL, a backslash or a Unicode line break. None hid a line.
+
+### For the owner to decide
+These go on from the list above, and are written in the same way. Each exits with 0 and no warning.
+
+11. **A hazard where `longjmp` lands is missed even without `noreturn`.** README.md warns only
+    against the declaration, so leaving it out can seem to be enough. With `nogc setjmp, longjmp`
+    and a `throw` that collects and then calls `longjmp`, this passes:
+    `n = call setjmp(); branch n to try, caught; try:; call throw(); return; caught:; return p`.
+    Should README.md say to export a `branch` to the handler after each call that can throw?
+12. **A call through a variable that lacks its `*` isn't a use of the variable.** With `ptr cb`,
+    `call gc(); call cb(); return` passes, though `call *cb()` there is a hazard. C writes both
+    kinds of call alike, so it's an easy slip. Should a callee that's named like a variable get a
+    warning?
+13. **Two more ways to lose input, as in 4.** A file that ends with `needs_pause link` passes when
+    it's cut to `needs_pause li`, and README.md names only a cut between functions. And while an
+    export with a hazard was being rewritten in place, 14 checks of 300 passed. One of its 4 KB
+    writes ended between two functions. A file that was replaced by renaming never passed.
