@@ -619,3 +619,81 @@ test "a collector that's called only after a noreturn call counts as called" wit
       == CommandResult { stdout: "0 hazards in 1 function, of which 0 may collect\n" }
   })
 }
+
+test "a noreturn that the body contradicts hides no hazard or error" with scenarios {
+  stdout = """
+    report.ir:5: warning: report is declared `noreturn`, but can return at line 12
+
+    report.ir:19: error: f calls link, which needs a pause
+      not paused since entry: top
+
+    report.ir:17: hazard in f: `p` is held across a call to gc
+      unprotected since entry: top
+      used later at line 18: top
+      calls that lead to a collection:
+        report.ir:17: f calls gc, the collector
+
+    1 hazard in 2 functions, of which 1 may collect; 1 unpaused call
+
+    """
+  with_tool(() => {
+    write_file(
+      "report.ir",
+      expand(
+        "collector gc; nogc abort; needs_pause link; noreturn abort, report; "
+          + "function report(int fatal) [; top:; branch fatal to die, ok; die:; call abort(); "
+          + "return; ok:; return; ]; function f(ptr p) [; top:; call report(0); call gc(); use p; "
+          + "call link(); return; ]"
+      ),
+    )
+    expect run_command("report.ir") == CommandResult { exit_code: 1, stdout }
+  })
+}
+
+test "ignoring one noreturn can expose another" with scenarios {
+  stdout = """
+    vm.ir:1: warning: outer is declared `noreturn`, but can return at line 5
+
+    vm.ir:7: warning: inner is declared `noreturn`, but can return at line 12
+
+    vm.ir:18: hazard in f: `p` is held across a call to outer
+      unprotected since entry: top
+      used later at line 19: top
+      calls that lead to a collection:
+        vm.ir:18: f calls outer
+        vm.ir:4: outer calls gc, the collector
+
+    1 hazard in 3 functions, of which 3 may collect
+
+    """
+  with_tool(() => {
+    write_file(
+      "vm.ir",
+      expand(
+        "function outer() [; top:; call inner(); call gc(); return; ]; "
+          + "function inner(int n) [; top:; branch n to again, done; again:; call outer(); "
+          + "return; done:; return; ]; function f(ptr p) [; top:; call outer(); return p; ]"
+      ),
+    )
+    write_file("decls.ir", expand("collector gc; noreturn outer, inner"))
+    expect run_command("vm.ir decls.ir") == CommandResult { exit_code: 1, stdout }
+  })
+}
+
+test "a noreturn stands unless a path gets to a return" with scenarios {
+  stdout = "0 hazards in 5 functions, of which 1 may collect\n"
+  with_tool(() => {
+    write_file(
+      "true.ir",
+      expand(
+        "collector gc; nogc abort; noreturn ping, pong, spin, die, abort; function ping() [; "
+          + "top:; call pong(); return; ]; function pong() [; top:; call ping(); return; ]; "
+          + "function spin() [; top:; goto top; dead:; return; ]; function die() [; top:; "
+          + "call abort(); return; ]; function f(ptr p, int n) [; top:; call gc(); "
+          + "branch n to a, b, c; a:; call ping(); return p; b:; call spin(); return p; c:; "
+          + "call die(); return p; ]"
+      ),
+    )
+    expect run_command("true.ir") == CommandResult { stdout }
+  })
+}
