@@ -2,6 +2,7 @@
 import ./hazard_rules { overwrites }
 import ./pauses
 import ./program { Action, Body, Declaration, Function, Place, Program, Step }
+import ./real_runs { ends_paths_safely }
 import ./search { Graph, Path }
 import ./syntax { Line, Statement, Variable }
 
@@ -19,6 +20,11 @@ pub type Loader {
   // Each name stands for one function.
   claim every id, function in @functions { @function_ids.get(function.name) == id }
   claim every name, id in @function_ids { id < @functions.size and @functions[id].name == name }
+
+  // No path ends at a call until the program is finished.
+  claim every function in @functions {
+    if function.body is some(body) { body.calls_go_on() }
+  }
 
 pub fn Loader.new() -> Loader { Loader {} }
 
@@ -56,6 +62,9 @@ pub fn Loader.finish(take self) -> Program {
   claim result.functions.size == (old @functions).size
   claim every id, function in result.functions { (old self).is_finished_as(id, function) }
 
+  claim result.never_return == old @never_return
+  claim ends_paths_safely(result)
+
   // Each path that a report shows is one of its function's, so none goes on past such a call.
   claim every function in result.functions {
     every path: Path { not (old self).goes_past_an_end(function, path.nodes) }
@@ -69,7 +78,7 @@ pub fn Loader.finish(take self) -> Program {
   }
 
   // allow(slow-guard): The callees are checked once, for the whole program.
-  Program { functions: take @functions }
+  Program { functions: take @functions, never_return: take @never_return }
 }
 
 // The body's flow, with no edge out of a call that never returns. There's a flag for each function.
@@ -207,7 +216,7 @@ type Draft {
   jumps: Map<Size, List<Text>> = Map(),   // The labels that each jump names, by its step.
   is_in_block: Bool = false,
 }
-  claim every at, _ in @jumps { at < @steps.size }
+  claim every at, _ in @jumps { at < @steps.size and @steps[at].action is :jump }
 
   // Each name stands for one pointer.
   claim every pointer, name in @pointers { @variables.get(name) == :pointer(pointer) }
@@ -314,7 +323,7 @@ fn Draft.root_named(self, name: Str, line: Int) -> Size {
 }
 
 fn Draft.finish(self, line: Int) -> Body {
-  claim if succeeds { @is_finished_as(result) }
+  claim if succeeds { @is_finished_as(result) and result.calls_go_on() }
 
   @check_block_has_ended(line)
   if @block_starts.is_empty() {

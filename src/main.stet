@@ -12,6 +12,7 @@ import ./loader { Loader }
 import ./moved_pointers
 import ./pause_rules { has_its_pauses }
 import ./program { Program }
+import ./real_runs { ends_paths_safely }
 import ./report { Counts }
 
 // Finds unprotected pointers that are used after a call that may collect, and calls that need a
@@ -25,6 +26,7 @@ data BadInput { message: Text }
 
 fn load(files: [cli.File]) -> Program {
   claim if succeeds { defines_a_function(result) and has_its_collectors(result) }
+  claim if succeeds { ends_paths_safely(result) }
 
   // The program is as the loader finished it, with its paths ended at `noreturn` calls.
   claim if succeeds {
@@ -82,7 +84,7 @@ fn add_export(edit loader: Loader, name: Str, contents: [u8]) {
 }
 
 fn main() -> u8 {
-  // It passes only a program that was loaded, and in which no run uses a pointer that has moved.
+  // It passes only a program that was loaded, and in which no real run uses a moved pointer.
   claim if result == 0 {
     any load(_) returned program { is_hazard_free(program) and moved_pointers.is_safe(program) }
   }

@@ -58,7 +58,8 @@ test "an export with no hazard passes, from a file or standard input" with scena
 }
 
 test "the command's report and exit code agree with the model" (seed: u64) with scenarios {
-  export = random_export(seed).completed()
+  plain = random_export(seed)
+  export = (if each(false, true) { plain.with_noreturn(seed) } else { plain }).completed()
   with_tool(() => {
     for file in export.files { write_file(file.name, file.text()) }
     run = run_command(export.files.map(file => file.name).join(" "))

@@ -220,6 +220,16 @@ fn Model.expect_warning(self, function: Definition, lines: [Str]) {
   @expect_chain(function.name, @calls_in(function.name, lines[1..]))
 }
 
+// The function's warnings that take one line, in order.
+fn Export.short_warnings(self, function: Definition) -> List<Text> {
+  var warnings = List<(Int, Text)>()
+  if @never_return.has(function.name) and function.first_return() is some(line) {
+    warnings.push((function.line, "is declared `noreturn`, but can return at line {line}"))
+  }
+
+  warnings.map(((line, words)) => "{function.file}:{line}: warning: {function.name} {words}")
+}
+
 fn Definition.expect_error(self, call: Int, callee: Str, lines: [Str]) {
   expect lines.size == 2
   expect lines[0]
@@ -251,6 +261,7 @@ pub fn expect_report(export: Export, text: Str) -> Counts {
       model.expect_warning(function, paragraphs.remove(0).lines())
     }
 
+    for warning in export.short_warnings(function) { expect paragraphs.remove(0) == warning }
     for call in export.unpaused_rows(function) {
       if function.rows[call].callee is some(callee) and export.need_pause.has(callee) {
         function.expect_error(call, callee, paragraphs.remove(0).lines())
@@ -320,8 +331,37 @@ test "noreturn often changes a random export's report, and leaves paths to show"
   for seed in 0..300 {
     export = random_export(u64(seed))
     text = checked_report(export.with_noreturn(u64(seed)))
-    if text != checked_report(export) and text.contains(" -> ") { changed += 1 }
+    if findings_in(text) != findings_in(checked_report(export)) and text.contains(" -> ") {
+      changed += 1
+    }
   }
 
   expect changed >= 50
+}
+
+fn findings_in(text: Str) -> List<Str> {
+  text.split_text("\n\n").filter(paragraph => not paragraph.contains(": warning: "))
+}
+
+test "random noreturn declarations are often right, wrong, or exposed by another" {
+  var right = 0, wrong = 0, exposed = 0
+  for seed in 0..300 {
+    export = random_export(u64(seed)).with_noreturn(u64(seed))
+    for function in export.definitions.filter(each => export.never_return.has(each.name)) {
+      var trusting = copy function
+      for edit row in trusting.rows {
+        row.never_returns = row.callee is some(callee) and export.never_return.has(callee)
+      }
+
+      if function.first_return() is none {
+        right += 1
+      } else if trusting.first_return() is none {
+        exposed += 1
+      } else {
+        wrong += 1
+      }
+    }
+  }
+
+  expect right >= 50 and wrong >= 50 and exposed >= 10
 }

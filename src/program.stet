@@ -5,8 +5,8 @@ import ./search { Graph, Path, Query, Tree }
 part proofs/runs
 
 // Has every function that the export defines, declares or calls, in the order that it first does
-// so.
-pub data Program { functions: List<Function> }
+// so. `never_return` has the names that are declared `noreturn`, rightly or not.
+pub data Program { functions: List<Function>, never_return: Set<Text> }
   where every function in functions {
     if function.body is some(body) {
       every step in body.steps {
@@ -60,6 +60,16 @@ pub spec fn Body.is_run(self, run: [Int], end: Int) -> Bool {
 
 pub spec fn Body.can_run(self, step: Int) -> Bool {
   any run: Path { @is_run(run.nodes, step) }
+}
+
+pub spec fn Body.is_return(self, at: Int) -> Bool {
+  @flow.has_node(at) and @steps[at].action is :jump and @flow.successors[at].is_empty()
+}
+
+pub spec fn Body.calls_go_on(self) -> Bool {
+  every at, step in @steps {
+    if step.action is :call(_, _) { @flow.has_edge(at, at + 1) }
+  }
 }
 
 // Finds the steps that some run gets to.

@@ -48,6 +48,12 @@ pub fn Definition.pause_states(self) -> List<(Int, Bool)> {
   states
 }
 
+// The line of the first `return` that a run can arrive at.
+pub fn Definition.first_return(self) -> Int? {
+  rows = @pause_states().map(state => @rows[state.0])
+  rows.filter(row => row.text.words().first() == "return").map(row => row.line).min()
+}
+
 pub data File { name: Text, lines: List<Text> = [], line_ending: Text }
 
 pub fn File.text(self) -> Text { @lines.join(@line_ending) }
@@ -59,6 +65,7 @@ pub data Export {
   collectors: List<Text> = [],
   never_collect: List<Text> = [],
   need_pause: List<Text> = [],
+  never_return: List<Text> = [],
 }
 
 // Any of these may be defined, declared, both or neither.
@@ -275,20 +282,27 @@ pub fn random_export(seed: u64) -> Export {
 // Ends each file by declaring some functions `noreturn`, whatever else they're declared. The
 // `resume`s stay, since they're accepted as if every call returned.
 pub fn Export.with_noreturn(take self, seed: u64) -> Export {
-  var export = self, rng = random.new(seed), declared = List<Text>()
+  var export = self, rng = random.new(seed)
   for edit file in export.files {
-    names = List.filled_by(1 + rng.below(2), _ => pick(edit rng, functions))
+    names = List.filled_by(1 + rng.below(4), _ => pick(edit rng, functions))
     _ = add_line(edit file.lines, edit rng, "noreturn {names.join(", ")}")
-    declared.append(names)
+    export.never_return.append(names)
   }
 
-  for edit function in export.definitions {
-    for edit row in function.rows {
-      row.never_returns = row.callee is some(callee) and declared.has(callee)
+  // Ignores one wrong declaration at a time, and then looks at every function again.
+  var standing = copy export.never_return
+  loop {
+    for edit function in export.definitions {
+      for edit row in function.rows {
+        row.never_returns = row.callee is some(callee) and standing.has(callee)
+      }
     }
-  }
 
-  export
+    wrong = export.definitions.first_where(
+      function => standing.has(function.name) and function.first_return() is not none
+    ) else return export
+    standing.retain(name => name != wrong.name)
+  }
 }
 
 // Adds what the command asks of an export, which a random one may lack: something in each file, a
