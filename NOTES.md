@@ -20,10 +20,12 @@ There are none.
     `needs_pause` function.
 11. A check never passes while a `needs_pause` function can be called by name with collection on.
 12. No chain goes through a paused call, and each "not paused" path is really in my code.
-13. A path ends at a call by name of a `noreturn` function, in these rules too. No path that a
-    report shows goes on past one.
+13. A path ends at a call by name of a function whose `noreturn` stands. No path that a report shows
+    goes on past one.
 14. An export with no `noreturn` declaration gets the report that it would if every call returned,
     and pays no time for the feature.
+15. A `noreturn` never hides a hazard or an error if the function's exported body can return. So
+    rules 1 and 11 trust it only of a function that has no body.
 
 ## Other rules
 - The export format is the one in README.md, so a number with a suffix, such as `10u`, is refused.
@@ -39,7 +41,7 @@ There are none.
   `q = null`.
 - A function with tens of thousands of pointers may take minutes, which is acceptable.
 - There's one hazard for each pointer and call. It shows a nearest use, though there may be others.
-- The report goes by file name and function. A function's warning comes first, then its errors by
+- The report goes by file name and function. A function's warnings come first, then its errors by
   line, and then its hazards, by pointer as declared and then by line.
 - An "unprotected" or "not paused" path has the fewest statements, and one from the entry counts the
   function's header and each `ptr` parameter too. In a tie, the first `unregister` or `resume` wins,
@@ -56,8 +58,8 @@ There are none.
 - A parameter begins unregistered and holding an object, whatever its caller has registered. A local
   begins with no object. Any assignment but a plain `x = null` may give it one.
 - Passing a pointer to a call isn't a use after that call. The callee has to protect its own copy.
-- `noreturn` is taken on trust, even if the function's exported body gets to a `return`. It's never
-  inferred, so a function that only calls `abort` is assumed to return unless it's declared too.
+- `noreturn` is never inferred, so a function that only calls `abort` is assumed to return unless
+  it's declared too. That holds in judging a declaration as well.
 - `noreturn` only ends paths. It doesn't make a function known or safe, and its place in the input
   changes neither which chain is shown nor which missing collector is named.
 - A function may be defined only once, and declared as only one of `collector`, `nogc` and

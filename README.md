@@ -147,9 +147,17 @@ collect. If the callee's body is exported, it's checked as usual. The name may a
 `collector`, `nogc` or `needs_pause`, may be repeated, and needn't be mentioned again. A call
 through a variable, or of any other function, is assumed to return.
 
+A body outranks its declaration. If a path through it gets to a `return`, the declaration is ignored
+everywhere, and a warning names the first `return` by line that can run:
+
+    report.ir:5: warning: report is declared `noreturn`, but can return at line 12
+
+Paths end only at declarations that stand, so ignoring one can expose another. No more are ignored
+than that forces, so two functions that always call each other both stand. A function that has no
+body is taken on trust.
+
 **Don't declare a function `noreturn` if it leaves by `longjmp` or an exception.** The export can't
-show where that lands, so hazards from there on could go unreported. Nothing checks that a
-declaration is true.
+show where that lands, so hazards from there on could go unreported.
 
 ## Incomplete exports
 
@@ -177,7 +185,7 @@ The proofs are about the export, and not the engine. They can't cover what the e
 such as an object in an `int` or a callee that assigns its caller's variable. They also take these
 on trust, so a check can pass wrongly if one is false:
 - Every collector is declared, and a `nogc` function that has no body never collects.
-- A `noreturn` function never returns.
+- A `noreturn` function that has no body never returns.
 - No callee ends its caller's pause.
 - A `needs_pause` function is declared by its right name, and runs only with collection off. Its
   calls by name are checked, but not those through a variable or from outside the export.
@@ -220,8 +228,13 @@ These are proved of loading:
   reads, overwrites, registers and calls just what it names, and pauses or resumes just if it says
   so. A jump leads to just the blocks that it names, and a declaration applies to just the functions
   that it names. That the lines add up to the right program is only tested.
-- `noreturn` ends the paths at calls of the names that it declares, and changes nothing else. So no
-  path that's found for a hazard or an error goes on past such a call.
+- Paths are ended at just the calls whose `noreturn` stands, and nothing else is changed. So no path
+  that's found for a hazard or an error goes on past such a call.
+- No function whose `noreturn` stands has a path to a `return`, and a declaration is ignored only if
+  no choice of the others would let it stand (src/noreturn.stet).
+- So no run that can really happen is lost (src/real_runs.stet). A check passes only if no run uses
+  a moved pointer or enters a `needs_pause` function with collection on, counting the runs that go
+  on past a `noreturn` call whose body can return.
 
 These are only tested:
 

@@ -1,5 +1,6 @@
 // Puts the lines of one or more exports together as a Program, and refuses any that don't add up.
 import ./hazard_rules { overwrites }
+import ./noreturn
 import ./pauses
 import ./program { Action, Body, Declaration, Function, Place, Program, Step }
 import ./real_runs { ends_paths_safely }
@@ -57,7 +58,8 @@ pub fn Loader.add_file(edit self, file: Str, text: Str) {
   }
 }
 
-// Paths are ended only now, since a `noreturn` may come after the calls that it applies to.
+// Paths are ended only now, since a `noreturn` may come after the calls that it applies to, and
+// before the body that contradicts it.
 pub fn Loader.finish(take self) -> Program {
   claim result.functions.size == (old @functions).size
   claim every id, function in result.functions { (old self).is_finished_as(id, function) }
@@ -71,14 +73,16 @@ pub fn Loader.finish(take self) -> Program {
   }
 
   if not @never_return.is_empty() {
-    never_returns = @functions.map(function => @never_return.has(function.name))
+    never_returns = noreturn.find_standing(@functions, @never_return)
     for edit function in @functions {
       if edit function.body is some(body) { body.flow = flow_ending_at(never_returns, body) }
     }
   }
 
   // allow(slow-guard): The callees are checked once, for the whole program.
-  Program { functions: take @functions, never_return: take @never_return }
+  program = Program { functions: take @functions, never_return: take @never_return }
+  proof finished_ends_paths_safely(old self, program)
+  program
 }
 
 // The body's flow, with no edge out of a call that never returns. There's a flag for each function.

@@ -4,7 +4,7 @@ import server/scenarios { CommandResult, run_command, write_file }
 import ./exports { expand }
 import ./model
 import ./random_exports { random_export }
-import ./sketches { expected_refusal, random_sketches }
+import ./sketches { expected_refusal, expected_warnings, random_sketches }
 
 const strings: [u8] = embed "../examples/strings.ir"
 const heap: [u8] = embed "../examples/heap.ir"
@@ -200,7 +200,8 @@ test "input is refused just when it's wrong or incomplete" (seed: u64) with scen
       if expected_refusal(files) is some(message) {
         expect run == refusal(message)
       } else {
-        expect run.exit_code == 0 and run.stdout.starts_with("0 hazards") and run.stderr == ""
+        expect run.exit_code == 0 and run.stderr == ""
+        expect run.stdout.starts_with("{expected_warnings(files)}0 hazards")
       }
     }
   })

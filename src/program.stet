@@ -28,7 +28,7 @@ pub type Declaration = collector | nogc | needs_pause
 pub data Place { file: Text, line: Int }
 
 // A run begins at step 0, and goes on along the edges of `flow`. None of them leads back to step 0.
-// Once the program is loaded, none leads on from a call of a `noreturn` function.
+// Once the program is loaded, none leads on from a call whose `noreturn` stands.
 pub data Body {
   file: Text,
   pointers: List<Text>,
@@ -64,6 +64,12 @@ pub spec fn Body.can_run(self, step: Int) -> Bool {
 
 pub spec fn Body.is_return(self, at: Int) -> Bool {
   @flow.has_node(at) and @steps[at].action is :jump and @flow.successors[at].is_empty()
+}
+
+pub fn Body.returns_at(self, at: Size) -> Bool {
+  claim result == @is_return(at)
+
+  @steps[at].action is :jump and @flow.successors[at].is_empty()
 }
 
 pub spec fn Body.calls_go_on(self) -> Bool {

@@ -6,6 +6,7 @@ import ./pause_rules { calls_unpaused, has_its_pauses, lacks_pause, runs_unpause
 import ./pauses { Pauses, calls_lacking_pause, search_unpaused }
 import ./program { Body, Function, Program }
 import ./search { Route }
+import ./slips
 
 // An error is a call that needs a pause and isn't paused.
 pub data Counts { hazards: Size = 0, errors: Size = 0 }
@@ -85,6 +86,7 @@ pub fn write_report<E>(program: Program, write: fn(Str) fails E) -> Counts {
       put(chains.describe_wrong_declaration(id), write)
     }
 
+    put(describe_slips_in(program, program.functions[id]), write)
     error_count += write_errors_in(program, id, write)
     if collection.may_collect[id] { hazard_count += write_hazards_in(chains, id, write) }
   }
@@ -269,6 +271,20 @@ fn body_of(function: Function) -> read Body {
   function.body else panic("only a defined function is checked, or makes calls")
 }
 
+// The function's warnings, other than the one about `nogc`. Most functions have none.
+fn describe_slips_in(program: Program, function: Function) -> Text {
+  body = body_of(function)
+  var text = ""
+  if program.never_return.has(function.name) and slips.first_return(body) is some(at) {
+    problem = "is declared `noreturn`, but can return at line {body.steps[at].line}"
+    text.add(warning(body.file, body.steps[0].line, "{function.name} {problem}"))
+  }
+
+  text
+}
+
+fn warning(file: Str, line: Int, message: Str) -> Text { "{file}:{line}: warning: {message}\n\n" }
+
 fn describe_hazard(
   chains: Chains,
   function: Function,
@@ -393,9 +409,9 @@ fn Chains.describe_wrong_declaration(self, id: Size) -> Text {
   function = @program.functions[id]
   body = body_of(function)
   callee = @collection.chain_from(id)[1]
-  warning = "{function.name} is declared `nogc`, but its body may collect"
+  problem = "{function.name} is declared `nogc`, but its body may collect"
   """
-    {body.file}:{body.steps[0].line}: warning: {warning}
+    {body.file}:{body.steps[0].line}: warning: {problem}
     {@describe(function, @call_lines[(id, callee)], callee)}
 
     """

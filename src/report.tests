@@ -127,3 +127,19 @@ test "a not paused path is chosen as an unprotected one is, even in a tie" (seed
       .map(path => "{path}")
   }
 }
+
+test "a wrong noreturn is shown at the first return that can run" {
+  report = report_of(
+    "noreturn f, die; nogc die; function f() [; top:; branch 1 to last, bad, ok; dead:; return; "
+      + "bad:; call die(); return; ok:; return; last:; return; ]"
+  )
+  expect headings(report)
+    == ["x.ir:3: warning: f is declared `noreturn`, but can return at line 12"]
+}
+
+test "a function that's not declared noreturn is taken to return, even to one that is" {
+  report = report_of(
+    "noreturn f; function f() [; top:; call spin(); return; ]; function spin() [; top:; goto top; ]"
+  )
+  expect headings(report) == ["x.ir:2: warning: f is declared `noreturn`, but can return at line 5"]
+}

@@ -46,9 +46,9 @@ pub fn Sketch.text(self) -> Text {
   @start + @items.flat_map(item => lines_of(item)).join(@line_ending)
 }
 
-fn Sketch.place_of(self, at: Int) -> Text {
-  "{@name}:{1 + @items[..at].sum(item => lines_of(item).size)}"
-}
+fn Sketch.line_of(self, at: Int) -> Int { 1 + @items[..at].sum(item => lines_of(item).size) }
+
+fn Sketch.place_of(self, at: Int) -> Text { "{@name}:{@line_of(at)}" }
 
 const names: List<Text> = ["gc", "GC", "gc2"]
 
@@ -116,6 +116,35 @@ pub fn expected_refusal(files: [Sketch]) -> Text? {
   }
 
   none
+}
+
+// Whether a call of this name can return. `callers` are waiting for it to.
+fn comes_back(items: [Item], name: Text, callers: [Text]) -> Bool {
+  if not items.has(:noreturn(name)) { return true }
+  if callers.has(name) { return false }
+  items.any(item => {
+    item is :function(defined, how, mentioned)
+      and defined == name
+      and (how is not :call | :assignment or comes_back(items, mentioned, callers + [name]))
+  })
+}
+
+// What the report has before its summary, if the files are accepted.
+pub fn expected_warnings(files: [Sketch]) -> Text {
+  items = files.flat_map(file => file.items)
+  var text = ""
+  for file in files.sorted_by(each => each.name[..]) {
+    for at, item in file.items {
+      :function(name, _, _) = item else continue
+      if items.has(:noreturn(name)) and comes_back(items, name, []) {
+        line = file.line_of(at) + (lines_of(item).find("return") else panic("each has a return"))
+        text.add("{file.place_of(at)}: warning: {name} is declared `noreturn`, ")
+        text.add("but can return at line {line}\n\n")
+      }
+    }
+  }
+
+  text
 }
 
 test "sketches lead to every kind of answer" {

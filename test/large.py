@@ -76,6 +76,18 @@ def failed_checks(count):
     yield from (f"noreturn fatal{i}" for i in range(count))
 
 
+# Each function is declared `noreturn`, and calls the next. The last returns, so they all can, and
+# `main` gets past one call at a time. `step` says whether callers or callees are defined first.
+def wrong_declarations(count, step):
+    yield from ("noreturn main", "function main(ptr p) {", "top:")
+    yield from (f"call f{i}()" for i in reversed(range(count)))
+    yield from ("call gc()", "return p", "}")
+    for i in range(count)[::step]:
+        callee = f"f{i + 1}" if i + 1 < count else "strlen"
+        yield from (f"noreturn f{i}", f"function f{i}() {{", "top:", f"call {callee}()")
+        yield from ("return", "}")
+
+
 report = check(
     "deep calls", deep_calls(100_000), "1 hazard in 100,000 functions, of which 100,000 may collect"
 )
@@ -96,3 +108,11 @@ report = check(
 assert report[1] == "  not paused since line 600005: b99999 -> b100000", report[1]
 
 check("failed checks", failed_checks(100_000), "1 hazard in 1 function, of which 1 may collect")
+
+for step in (1, -1):
+    report = check(
+        "wrong declarations",
+        wrong_declarations(200_000, step),
+        "1 hazard in 200,001 functions, of which 1 may collect",
+    )
+    assert sum("but can return" in line for line in report) == 200_001

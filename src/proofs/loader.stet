@@ -56,11 +56,9 @@ spec fn Loader.goes_past_an_end(self, function: Function, path: [Int]) -> Bool {
     and any i in 0..path.size - 1 { @never_returns_from(body.steps[path[i]]) }
 }
 
-// Whether the step calls a function by a name that's declared `noreturn`.
+// Whether the step calls a function by a name whose `noreturn` declaration stands.
 spec fn Loader.never_returns_from(self, step: Step) -> Bool {
-  step.action is :call(id, _)
-    and @functions.get(id) is some(callee)
-    and @never_return.has(callee.name)
+  step.action is :call(id, _) and noreturn.stands(@functions, @never_return, id)
 }
 
 spec fn Draft.declares(self, variables: [Variable]) -> Bool {
@@ -143,4 +141,42 @@ spec fn Draft.is_finished_as(self, body: Body) -> Bool {
 spec fn Draft.leads(self, from: Int, to: Int) -> Bool {
   labels = @jumps.get(from) else return to == from + 1
   any label in labels { @block_starts.get(label) is some(start) and start == to }
+}
+
+proof fn finished_ends_paths_safely(loader: Loader, program: Program) {
+  require program.functions.size == loader.functions.size
+  require program.never_return == loader.never_return
+  require every id, function in program.functions { loader.is_finished_as(id, function) }
+  claim ends_paths_safely(program)
+
+  prove every id in 0..program.functions.size {
+    if noreturn.stands(loader.functions, loader.never_return, id) {
+      real_runs.is_dead_end(program, id)
+    }
+  } by {
+    prove every ends: noreturn.Ends {
+      if noreturn.can_all_stand(loader.functions, loader.never_return, ends.flags)
+          and ends.flags[id] {
+        real_runs.is_dead_end(program, id)
+      }
+    } by {
+      standing_one_is_dead_end(loader, program, ends, id)
+    }
+  }
+}
+
+// Each run that's left in the finished body avoids the calls of all that can stand.
+proof fn standing_one_is_dead_end(loader: Loader, program: Program, ends: noreturn.Ends, id: Size) {
+  require program.functions.size == loader.functions.size and id < program.functions.size
+  require program.never_return == loader.never_return
+  require loader.is_finished_as(id, program.functions[id])
+  require noreturn.can_all_stand(loader.functions, loader.never_return, ends.flags)
+    and ends.flags[id]
+  claim real_runs.is_dead_end(program, id)
+
+  if program.functions[id].body is some(body) and loader.functions[id].body is some(written) {
+    prove every at: Size, run: Path {
+      if body.is_run(run.nodes, at) { noreturn.avoids(written, ends.flags, run.nodes, at) }
+    }
+  }
 }
