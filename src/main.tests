@@ -699,3 +699,27 @@ test "a noreturn stands unless a path gets to a return" with scenarios {
     expect run_command("true.ir") == CommandResult { stdout }
   })
 }
+
+test "a local that's used but never given an object gets a warning" with scenarios {
+  stdout = """
+    fill.ir:8: warning: f uses `q`, which is never given an object
+
+    fill.ir:7: warning: f uses `r`, which is never given an object
+
+    0 hazards in 2 functions, of which 1 may collect
+
+    """
+  with_tool(() => {
+    write_file(
+      "fill.ir",
+      expand(
+        "collector gc; nogc fill; function f() [; ptr q, r; top:; r = null; call fill(r); "
+          + "call fill(q); call gc(); use q, r; return; dead:; q = 1; return; ]; "
+          + "function fine(ptr given) [; ptr kept, idle, late; top:; kept = kept; "
+          + "call fill(kept, given); idle = null; unregister idle; return kept; dead:; "
+          + "return late; ]"
+      ),
+    )
+    expect run_command("fill.ir") == CommandResult { stdout }
+  })
+}
