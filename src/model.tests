@@ -227,6 +227,14 @@ fn Export.short_warnings(self, function: Definition) -> List<Text> {
     warnings.push((function.line, "is declared `noreturn`, but can return at line {line}"))
   }
 
+  rows = function.rows_that_run().map(at => function.rows[at])
+  for local in function.pointers.filter(pointer => not function.parameters.has(pointer)) {
+    use_line = rows.filter(row => row.reads.has(local)).map(row => row.line).min() else continue
+    if rows.all(row => row.writes != local or row.is_null) {
+      warnings.push((use_line, "uses `{local}`, which is never given an object"))
+    }
+  }
+
   warnings.map(((line, words)) => "{function.file}:{line}: warning: {function.name} {words}")
 }
 
@@ -313,7 +321,8 @@ test "random exports lead to every kind of report" {
   expect reports.count(text => text.contains("\n0 hazards") and text.contains("error:")) >= 5
   expect reports.count(text => text.contains("not paused") and not text.contains("error:")) >= 10
   phrases: List<Text> = [
-    "warning:",
+    "its body may collect",
+    "never given an object",
     "since line",
     "call to *",
     "the collector",

@@ -135,11 +135,16 @@ pub fn expected_warnings(files: [Sketch]) -> Text {
   var text = ""
   for file in files.sorted_by(each => each.name[..]) {
     for at, item in file.items {
-      :function(name, _, _) = item else continue
+      :function(name, how, mentioned) = item else continue
       if items.has(:noreturn(name)) and comes_back(items, name, []) {
         line = file.line_of(at) + (lines_of(item).find("return") else panic("each has a return"))
         text.add("{file.place_of(at)}: warning: {name} is declared `noreturn`, ")
         text.add("but can return at line {line}\n\n")
+      }
+
+      if how is :argument {
+        text.add("{file.name}:{file.line_of(at) + 3}: warning: {name} uses `{mentioned}`, ")
+        text.add("which is never given an object\n\n")
       }
     }
   }
