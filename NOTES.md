@@ -26,6 +26,8 @@ There are none.
     and pays no time for the feature.
 15. A `noreturn` never hides a hazard or an error if the function's exported body can return. So
     rules 1 and 11 trust it only of a function that has no body.
+16. Each warning appears exactly when its rule in README.md says, and changes neither the exit code
+    nor the summary.
 
 ## Other rules
 - The export format is the one in README.md, so a number with a suffix, such as `10u`, is refused.
@@ -57,6 +59,7 @@ There are none.
   of it is an error, but no hazard.
 - A parameter begins unregistered and holding an object, whatever its caller has registered. A local
   begins with no object. Any assignment but a plain `x = null` may give it one.
+- `q = call fatal()` counts as giving q an object if it can run, even though the call never returns.
 - Passing a pointer to a call isn't a use after that call. The callee has to protect its own copy.
 - `noreturn` is never inferred, so a function that only calls `abort` is assumed to return unless
   it's declared too. That holds in judging a declaration as well.

@@ -82,8 +82,8 @@ as one call, and then an assignment to each variable:
     r = 1
 
 Don't write just `call fill(q, r)`. A local would still hold no object, and its hazards would go
-unreported. Nor `q = call fill()` and then `r = call fill()`, which reports q across a second call
-that isn't there.
+unreported, with a warning only if nothing else assigns it. Nor `q = call fill()` and then
+`r = call fill()`, which reports q across a second call that isn't there.
 
 That form is for a `fill` that always overwrites both, never reads them, and doesn't collect once it
 has stored one. For any other, or if you can't tell, use this one. It errs toward reporting: if
@@ -158,6 +158,18 @@ body is taken on trust.
 
 **Don't declare a function `noreturn` if it leaves by `longjmp` or an exception.** The export can't
 show where that lands, so hazards from there on could go unreported.
+
+## Warnings
+
+A warning points to a likely slip in the export. It changes neither the exit code nor the summary.
+Only statements that can run count. A function's warnings come before its errors, in this order:
+1. It's declared `nogc`, but its body may collect.
+2. It's declared `noreturn`, but can return.
+3. It uses a `ptr` local that's never assigned anything but a plain `null`, as when only a callee
+   fills it. Such a local is never a hazard. Each gets one warning, at its first use by line, and
+   they come as they were declared.
+
+       fill.ir:8: warning: f uses `q`, which is never given an object
 
 ## Incomplete exports
 

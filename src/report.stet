@@ -280,6 +280,12 @@ fn describe_slips_in(program: Program, function: Function) -> Text {
     text.add(warning(body.file, body.steps[0].line, "{function.name} {problem}"))
   }
 
+  for pointer, use in slips.first_unfilled_uses(body) {
+    at = use else continue
+    problem = "uses `{body.pointers[pointer]}`, which is never given an object"
+    text.add(warning(body.file, body.steps[at].line, "{function.name} {problem}"))
+  }
+
   text
 }
 

@@ -143,3 +143,12 @@ test "a function that's not declared noreturn is taken to return, even to one th
   )
   expect headings(report) == ["x.ir:2: warning: f is declared `noreturn`, but can return at line 5"]
 }
+
+test "any assignment that can run gives a local an object, unless it's a plain null" {
+  start = "nogc g, die; noreturn die; function f() [; ptr q; top:; register q"
+  filled = each("q = 0", "q = null + 1", "q = call g()", "q = call die()")
+  expect headings(report_of("{start}; {filled}; return; ]")) == []
+  unfilled = each("q = null", "q.next = 1", "call g(q)", "call die(); q = 1")
+  expect headings(report_of("{start}; {unfilled}; return; ]"))
+    == ["x.ir:6: warning: f uses `q`, which is never given an object"]
+}

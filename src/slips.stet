@@ -1,5 +1,7 @@
 // Finds the likely slips in an export, each of which could hide a hazard and gets a warning.
+import ./hazard_rules { overwrites }
 import ./program { Body }
+import ./search { Tree }
 
 // The first `return` that can run.
 pub fn first_return(body: Body) -> Size? {
@@ -14,4 +16,82 @@ pub fn first_return(body: Body) -> Size? {
   }
 
   none
+}
+
+// For each pointer, the first step that uses it, if it's never given an object. A parameter is
+// given one by the steps that stand for the caller.
+pub fn first_unfilled_uses(body: Body) -> List<Size?> {
+  claim result.size == body.pointers.size
+  claim every pointer, use in result {
+    if is_filled(body, pointer, body.steps.size) {
+      use is none
+    } else {
+      is_first_use(body, pointer, use, body.steps.size)
+    }
+  }
+
+  if body.pointers.is_empty() { return [] }
+  runs = body.search_from_entry()
+  var uses = find_first_uses(body, runs)
+  for at, step in body.steps {
+    invariant every pointer, use in uses {
+      if is_filled(body, pointer, at) {
+        use is none
+      } else {
+        is_first_use(body, pointer, use, body.steps.size)
+      }
+    }
+
+    if runs.has(at) and step.action is :assign(pointer) | :call(_, some(pointer)) {
+      uses[pointer] = none
+    }
+  }
+
+  uses
+}
+
+fn find_first_uses(body: Body, runs: Tree) -> List<Size?> {
+  proved require every at in 0..body.steps.size { runs.has(at) == body.can_run(at) }
+  claim result.size == body.pointers.size
+  claim every pointer, use in result { is_first_use(body, pointer, use, body.steps.size) }
+
+  var uses = List<Size?>.filled(body.pointers.size, none)
+  for at, step in body.steps {
+    invariant every pointer, use in uses { is_first_use(body, pointer, use, at) }
+
+    if not runs.has(at) { continue }
+    for done, pointer in step.reads {
+      invariant every other, use in uses {
+        is_first_use(body, other, use, at + 1)
+          or (is_first_use(body, other, use, at)
+            and use is none
+            and not step.reads[..done].has(other))
+      }
+
+      if uses[pointer] is none { uses[pointer] = at }
+    }
+  }
+
+  uses
+}
+
+spec fn is_use(body: Body, pointer: Size, at: Int) -> Bool {
+  body.steps.get(at) is some(step) and step.reads.has(pointer) and body.can_run(at)
+}
+
+// Whether `use` is the pointer's first that can run, or is none and the first `count` steps have
+// none.
+spec fn is_first_use(body: Body, pointer: Size, use: Size?, count: Int) -> Bool {
+  (if use is some(at) { is_use(body, pointer, at) })
+    and every earlier in 0..(use else count) { not is_use(body, pointer, earlier) }
+}
+
+// Whether one of the first `count` steps can run, and assigns the pointer more than a plain `null`.
+spec fn is_filled(body: Body, pointer: Size, count: Int) -> Bool {
+  any at in 0..count {
+    body.steps.get(at) is some(step)
+      and overwrites(step, pointer)
+      and step.action != :assign_null(pointer)
+      and body.can_run(at)
+  }
 }
