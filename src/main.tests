@@ -396,6 +396,8 @@ test "a name can't be declared both nogc and needs_pause" with scenarios {
 
 test "only an unpaused call of a needs_pause function is an error" with scenarios {
   stdout = """
+    rules.ir:2: warning: never_seen is declared `needs_pause`, but is neither defined nor called
+
     list.ir:22: error: bad calls link, which needs a pause
       not paused since entry: top
 
@@ -721,5 +723,33 @@ test "a local that's used but never given an object gets a warning" with scenari
       ),
     )
     expect run_command("fill.ir") == CommandResult { stdout }
+  })
+}
+
+test "a needs_pause name that's neither defined nor called gets a warning" with scenarios {
+  stdout = """
+    rules.ir:2: warning: lnik is declared `needs_pause`, but is neither defined nor called
+
+    rules.ir:2: warning: hook is declared `needs_pause`, but is neither defined nor called
+
+    list.ir:1: warning: alos is declared `needs_pause`, but is neither defined nor called
+
+    0 hazards in 2 functions, of which 1 may collect
+
+    """
+  with_tool(() => {
+    write_file(
+      "rules.ir",
+      expand("collector gc; needs_pause lnik, mark, hook; nogc never_mentioned"),
+    )
+    write_file(
+      "list.ir",
+      expand(
+        "needs_pause alos, lnik; function link(ptr a) [; top:; a.next = null; return; ]; "
+          + "function f(ptr a, int hook) [; top:; call link(a); call *hook(); call gc(); return; "
+          + "dead:; call mark(); return; ]"
+      ),
+    )
+    expect run_command("rules.ir list.ir") == CommandResult { stdout }
   })
 }
