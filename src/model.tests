@@ -220,6 +220,24 @@ fn Model.expect_warning(self, function: Definition, lines: [Str]) {
   @expect_chain(function.name, @calls_in(function.name, lines[1..]))
 }
 
+// The warnings that open the report, in order.
+fn Export.opening_warnings(self) -> List<Text> {
+  var seen = @definitions.map(function => function.name), warnings = List<Text>()
+  for function in @definitions { seen.append(function.rows.filter_map(row => row.callee)) }
+  for file in @files {
+    for declared in file.need_pause {
+      if seen.has(declared.name) { continue }
+      seen.push(declared.name)
+      warnings.push(
+        "{file.name}:{declared.line}: warning: {declared.name} is declared `needs_pause`, "
+          + "but is neither defined nor called"
+      )
+    }
+  }
+
+  warnings
+}
+
 // The function's warnings that take one line, in order.
 fn Export.short_warnings(self, function: Definition) -> List<Text> {
   var warnings = List<(Int, Text)>()
@@ -264,6 +282,7 @@ fn Model.expect_hazard(self, function: Definition, hazard: Hazard, lines: [Str])
 pub fn expect_report(export: Export, text: Str) -> Counts {
   model = Model.of(export)
   var paragraphs = text.split_text("\n\n").list(), counts = Counts {}
+  for warning in export.opening_warnings() { expect paragraphs.remove(0) == warning }
   for function in export.definitions.sorted_by(each => (each.file[..], each.line)) {
     if export.never_collect.has(function.name) and model.may_collect(function.name) {
       model.expect_warning(function, paragraphs.remove(0).lines())
@@ -323,6 +342,7 @@ test "random exports lead to every kind of report" {
   phrases: List<Text> = [
     "its body may collect",
     "never given an object",
+    "neither defined nor called",
     "since line",
     "call to *",
     "the collector",

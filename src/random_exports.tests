@@ -54,7 +54,15 @@ pub fn Definition.first_return(self) -> Int? {
   rows.filter(row => row.text.words().first() == "return").map(row => row.line).min()
 }
 
-pub data File { name: Text, lines: List<Text> = [], line_ending: Text }
+// A name that's declared, and the line that does so.
+pub data Declared { name: Text, line: Int }
+
+pub data File {
+  name: Text,
+  lines: List<Text> = [],
+  line_ending: Text,
+  need_pause: List<Declared> = [],
+}
 
 pub fn File.text(self) -> Text { @lines.join(@line_ending) }
 
@@ -245,7 +253,11 @@ fn add_declaration(edit file: File, edit rng: Rng, keyword: Str, names: [Text]) 
   var chosen = List<Text>()
   if names.is_empty() or rng.below(3) > 0 { return chosen }
   for _ in 0..=rng.below(3) { chosen.push(pick(edit rng, names)) }
-  _ = add_line(edit file.lines, edit rng, "{keyword} {chosen.join(", ")}")
+  line = add_line(edit file.lines, edit rng, "{keyword} {chosen.join(", ")}")
+  if keyword == "needs_pause" {
+    file.need_pause.append(chosen.map(name => Declared { name, line }))
+  }
+
   chosen
 }
 
@@ -263,6 +275,7 @@ pub fn random_export(seed: u64) -> Export {
   (collectors, rest) = (names[..2], names[2..])
   need_pause = rest[..rng.below(3)]
   others = rest[need_pause.size..]
+  misspelled: List<Text> = ["q", "b0", "G"]  // No function has these, but variables and labels do.
   for at, name in functions {
     edit file = export.files[rng.below(export.files.size)]
     if rng.below(3) > 0 or (at == functions.size - 1 and export.definitions.is_empty()) {
@@ -274,6 +287,9 @@ pub fn random_export(seed: u64) -> Export {
     )
     export.never_collect.append(add_declaration(edit file, edit rng, "nogc", others))
     export.need_pause.append(add_declaration(edit file, edit rng, "needs_pause", need_pause))
+    if rng.below(4) == 0 {
+      export.need_pause.append(add_declaration(edit file, edit rng, "needs_pause", misspelled))
+    }
   }
 
   export
