@@ -119,8 +119,8 @@ In return, each unpaused call of it that can run is an error, whatever pointers 
 
     0 hazards in 3 functions, of which 0 may collect; 1 unpaused call
 
-If such a function has no body, it's still unknown, so that call can be a hazard too. Its name
-needn't be mentioned again, and can't also be declared `collector` or `nogc`.
+If such a function has no body, it's still unknown, so that call can be a hazard too. Its name can't
+also be declared `collector` or `nogc`, and gets a warning if it's neither defined nor called.
 
 There are two limits:
 - A function that switches collection on for its caller can't be exported.
@@ -162,7 +162,14 @@ show where that lands, so hazards from there on could go unreported.
 ## Warnings
 
 A warning points to a likely slip in the export. It changes neither the exit code nor the summary.
-Only statements that can run count. A function's warnings come before its errors, in this order:
+
+The report opens with one for each `needs_pause` name that's neither defined nor called, judged as
+for a collector (below). They come in the order that they were read, each at its first declaration:
+
+    rules.ir:2: warning: lnik is declared `needs_pause`, but is neither defined nor called
+
+The rest are about a function, and only its statements that can run count. They come before its
+errors, in this order:
 1. It's declared `nogc`, but its body may collect.
 2. It's declared `noreturn`, but can return.
 3. It uses a `ptr` local that's never assigned anything but a plain `null`, as when only a callee

@@ -1,5 +1,5 @@
 // Tells whether an export is plainly incomplete. What it leaves out could hide a hazard.
-import ./program { Function, Program }
+import ./program { Declaration, Function, Program }
 
 pub data Incomplete { message: Text }
 
@@ -22,15 +22,40 @@ pub fn check(program: Program) {
     fail Incomplete { message: "the input declares no collector" }
   }
 
-  // Only its declarations name such a collector, so the first here is the first that was declared.
-  is_called = called_flags(program)
-  for id, function in program.functions {
-    if function.declared == :collector and function.body is none and not is_called[id] {
-      place = function.declared_at else panic("the loader keeps the place of each declaration")
-      problem = "the collector `{function.name}` is neither defined nor called"
-      fail Incomplete { message: "{place.file}:{place.line}: {problem}" }
-    }
+  if find_missing(program, :collector).first() is some(id) {
+    function = program.functions[id]
+    place = function.first_declaration()
+    problem = "the collector `{function.name}` is neither defined nor called"
+    fail Incomplete { message: "{place.file}:{place.line}: {problem}" }
   }
+}
+
+// The functions that have this declaration, but are neither defined nor called. Only their
+// declarations name them, so they come in the order that they were first declared.
+pub fn find_missing(program: Program, declaration: Declaration) -> List<Size> {
+  claim every id in result { id < program.functions.size }
+  claim every id, function in program.functions {
+    result.has(id)
+      == (function.declared == declaration
+        and function.body is none
+        and not has_call_of(program.functions, id))
+  }
+
+  var undefined = List<Size>()
+  for id, function in program.functions {
+    invariant every other in undefined { other < id }
+    invariant every other in 0..id {
+      undefined.has(other)
+        == (program.functions[other].declared == declaration
+          and program.functions[other].body is none)
+    }
+
+    if function.declared == declaration and function.body is none { undefined.push(id) }
+  }
+
+  if undefined.is_empty() { return [] }
+  is_called = called_flags(program)
+  undefined.filter(id => not is_called[id])
 }
 
 // A flag for each function, which says whether any step calls it.

@@ -22,6 +22,10 @@ pub data Function {
   body: Body? = none,
 }
 
+pub fn Function.first_declaration(self) -> read Place {
+  @declared_at else panic("the loader keeps the place of each declaration")
+}
+
 // A message that names two of these gives them in this order.
 pub type Declaration = collector | nogc | needs_pause
 

@@ -1,5 +1,6 @@
 // Checks every function of a program, and words what it finds.
 import ./collection { Collection, leads_to_collection }
+import ./completeness
 import ./hazard_rules as rules
 import ./hazards { Checker, Hazards }
 import ./pause_rules { calls_unpaused, has_its_pauses, lacks_pause, runs_unpaused }
@@ -46,6 +47,7 @@ pub fn write_report<E>(program: Program, write: fn(Str) fails E) -> Counts {
   claim if succeeds { result.errors == write_error.calls.size }
   claim if succeeds { (result.errors == 0) == has_its_pauses(program) }
 
+  put(describe_missing_names(program), write)
   collection = Collection.of(program)
   chains = Chains { program, collection, call_lines: first_call_lines(program) }
   defined = defined_in_order(program)
@@ -269,6 +271,19 @@ fn defined_in_order(program: Program) -> List<Size> {
 
 fn body_of(function: Function) -> read Body {
   function.body else panic("only a defined function is checked, or makes calls")
+}
+
+// Warns of each `needs_pause` name that the export lacks, as when it's misspelled.
+fn describe_missing_names(program: Program) -> Text {
+  var text = ""
+  for id in completeness.find_missing(program, :needs_pause) {
+    function = program.functions[id]
+    place = function.first_declaration()
+    problem = "is declared `needs_pause`, but is neither defined nor called"
+    text.add(warning(place.file, place.line, "{function.name} {problem}"))
+  }
+
+  text
 }
 
 // The function's warnings, other than the one about `nogc`. Most functions have none.
