@@ -564,6 +564,8 @@ test "the paths that are shown go around noreturn calls" with scenarios {
 
 test "any other call is assumed to return, and noreturn is still a name" with scenarios {
   stdout = """
+    names.ir:10: warning: f calls noreturn by name, but has a variable `noreturn`
+
     names.ir:10: hazard in f: `noreturn` is held across a call to noreturn
       unprotected since entry: top
       used later at line 11: top
@@ -751,5 +753,68 @@ test "a needs_pause name that's neither defined nor called gets a warning" with 
       ),
     )
     expect run_command("rules.ir list.ir") == CommandResult { stdout }
+  })
+}
+
+test "a call by name gets a warning if a variable has that name" with scenarios {
+  stdout = """
+    each.ir:6: warning: f calls cb by name, but has a variable `cb`
+
+    each.ir:13: warning: each calls visit by name, but has a variable `visit`
+
+    each.ir:14: warning: each calls visit by name, but has a variable `visit`
+
+    0 hazards in 2 functions, of which 1 may collect
+
+    """
+  with_tool(() => {
+    write_file(
+      "each.ir",
+      expand(
+        "collector gc; nogc visit, size; function f(ptr cb) [; top:; call gc(); call cb(); "
+          + "return; ]; function each(ptr list, int visit) [; top:; call size(list); int size; "
+          + "call visit(list); size = call visit(list); return list; dead:; call visit(list); "
+          + "return; ]"
+      ),
+    )
+    expect run_command("each.ir") == CommandResult { stdout }
+  })
+}
+
+test "warnings come in order, before the errors and hazards" with scenarios {
+  stdout = """
+    all.ir:12: warning: unlink is declared `needs_pause`, but is neither defined nor called
+
+    all.ir:4: warning: f is declared `nogc`, but its body may collect
+      calls that lead to a collection:
+        all.ir:7: f calls gc, the collector
+
+    all.ir:4: warning: f is declared `noreturn`, but can return at line 10
+
+    all.ir:10: warning: f uses `q`, which is never given an object
+
+    all.ir:9: warning: f calls log by name, but has a variable `log`
+
+    all.ir:8: error: f calls link, which needs a pause
+      not paused since entry: top
+
+    all.ir:7: hazard in f: `p` is held across a call to gc
+      unprotected since entry: top
+      used later at line 8: top
+      calls that lead to a collection:
+        all.ir:7: f calls gc, the collector
+
+    1 hazard in 1 function, of which 1 may collect; 1 unpaused call
+
+    """
+  with_tool(() => {
+    write_file(
+      "all.ir",
+      expand(
+        "collector gc; nogc f, log; noreturn f; function f(ptr p, int log) [; ptr q; top:; "
+          + "call gc(); call link(p); call log(); return q; ]; needs_pause link, unlink"
+      ),
+    )
+    expect run_command("all.ir") == CommandResult { exit_code: 1, stdout }
   })
 }
