@@ -253,6 +253,12 @@ fn Export.short_warnings(self, function: Definition) -> List<Text> {
     }
   }
 
+  for row in rows {
+    if row.callee_is_variable and row.callee is some(callee) {
+      warnings.push((row.line, "calls {callee} by name, but has a variable `{callee}`"))
+    }
+  }
+
   warnings.map(((line, words)) => "{function.file}:{line}: warning: {function.name} {words}")
 }
 
@@ -342,6 +348,7 @@ test "random exports lead to every kind of report" {
   phrases: List<Text> = [
     "its body may collect",
     "never given an object",
+    "by name, but has a variable",
     "neither defined nor called",
     "since line",
     "call to *",

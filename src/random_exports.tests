@@ -8,6 +8,7 @@ pub data Row {
   block: Int = 0,
   reads: List<Text> = [],
   callee: Text? = none,
+  callee_is_variable: Bool = false,  // A variable of that name has been declared by now.
   never_returns: Bool = false,
   writes: Text? = none,
   is_null: Bool = false,
@@ -125,7 +126,8 @@ fn random_call(edit rng: Rng, scope: Scope) -> Row {
   }
 
   for _ in 0..rng.below(5) { arguments.push(random_value(edit rng, scope, edit reads)) }
-  Row { text: "call {callee}({arguments.join(", ")})", reads, callee }
+  text = "call {callee}({arguments.join(", ")})"
+  Row { text, reads, callee, callee_is_variable: scope.variables.has(callee) }
 }
 
 const pause_row = Row { text: "pause", pauses: true }
