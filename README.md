@@ -178,6 +178,11 @@ errors, in this order:
 
        fill.ir:8: warning: f uses `q`, which is never given an object
 
+4. It calls a function by name, but a parameter or a local that's declared above the call has that
+   name, so the call may lack its `*`. It's still checked as a call by name. These come by line.
+
+       each.ir:6: warning: f calls cb by name, but has a variable `cb`
+
 ## Incomplete exports
 
 What an export leaves out can hide a hazard. So these are refused, with exit code 2, one message and

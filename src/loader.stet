@@ -293,7 +293,8 @@ fn Draft.add_statement(edit self, statement: Statement, callee: Size?, line: Int
     @is_in_block = false
   }
 
-  @steps.push(Step { line, block: @block_starts.size - 1, reads, action })
+  callee_is_variable = statement.callee is some(name) and @variables.has(name)
+  @steps.push(Step { line, block: @block_starts.size - 1, reads, action, callee_is_variable })
 }
 
 fn Draft.action_of(self, statement: Statement, callee: Size?, line: Int) -> Action {

@@ -52,7 +52,7 @@ pub fn search_unpaused(body: Body) -> Tree {
   claim result.graph == body.flow and asks_unpaused(result.query, body)
   claim every at in 0..body.steps.size { result.has(at) == rules.runs_unpaused(body, at) }
 
-  var starts = that_can_run(body, steps_that(body, :resume))
+  var starts = body.that_can_run(steps_that(body, :resume))
   starts.push(0)
   query = Query { starts, barriers: steps_that(body, :pause) }
   prove asks_unpaused(query, body)
@@ -69,7 +69,7 @@ pub fn search_unpaused(body: Body) -> Tree {
 fn search_paused(body: Body) -> Tree {
   claim every at in 0..body.steps.size { result.has(at) == rules.runs_paused(body, at) }
 
-  starts = that_can_run(body, steps_that(body, :pause))
+  starts = body.that_can_run(steps_that(body, :pause))
   query = Query { starts, barriers: steps_that(body, :resume) }
   prove every at in 0..body.steps.size {
     query.reaches(body.flow, at) == rules.runs_paused(body, at)
@@ -87,7 +87,7 @@ pub fn stray_resumes(body: Body) -> List<Size> {
     if rules.is_stray_resume(body, at) { result.has(at) }
   }
 
-  resumes = that_can_run(body, steps_that(body, :resume))
+  resumes = body.that_can_run(steps_that(body, :resume))
   if resumes.is_empty() { return [] }
   paused = search_paused(body)
   backward = body.flow.reversed()
@@ -134,16 +134,4 @@ fn steps_that(body: Body, action: Action) -> List<Size> {
   }
 
   steps
-}
-
-fn that_can_run(body: Body, steps: [Size]) -> List<Size> {
-  proved require every at in steps { at < body.steps.size }
-  claim every at in result { steps.has(at) and body.can_run(at) }
-  claim every at in steps {
-    if body.can_run(at) { result.has(at) }
-  }
-
-  if steps.is_empty() { return [] }  // Most functions never pause, and needn't pay for a search.
-  runs = body.search_from_entry()
-  steps.filter(at => runs.has(at))
 }

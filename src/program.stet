@@ -44,7 +44,14 @@ pub data Body {
     every targets in flow.successors { not targets.has(0) }
 
 // A step reads its pointers before it takes its action. `block` is a position in `labels`.
-pub data Step { line: Int, block: Size, reads: List<Size> = [], action: Action = :nothing }
+pub data Step {
+  line: Int,
+  block: Size,
+  reads: List<Size> = [],
+  action: Action = :nothing,
+  // A `ptr` or `int` that's declared above has the callee's name.
+  callee_is_variable: Bool = false,
+}
 
 pub type Action =
   | nothing
@@ -88,4 +95,16 @@ pub fn Body.search_from_entry(self) -> Tree {
   claim every step in 0..@steps.size { result.has(step) == @can_run(step) }
 
   @flow.search(Query { starts: [0] })
+}
+
+pub fn Body.that_can_run(self, steps: [Size]) -> List<Size> {
+  proved require every at in steps { at < @steps.size }
+  claim every at in result { steps.has(at) and @can_run(at) }
+  claim every at in steps {
+    if @can_run(at) { result.has(at) }
+  }
+
+  if steps.is_empty() { return [] }  // Most functions have none, and needn't pay for a search.
+  runs = @search_from_entry()
+  steps.filter(at => runs.has(at))
 }

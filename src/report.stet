@@ -301,6 +301,13 @@ fn describe_slips_in(program: Program, function: Function) -> Text {
     text.add(warning(body.file, body.steps[at].line, "{function.name} {problem}"))
   }
 
+  for at in slips.calls_named_like_variables(body) {
+    :call(callee, _) = body.steps[at].action else panic("only a call has a callee")
+    name = program.functions[callee].name
+    problem = "calls {name} by name, but has a variable `{name}`"
+    text.add(warning(body.file, body.steps[at].line, "{function.name} {problem}"))
+  }
+
   text
 }
 

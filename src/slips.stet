@@ -50,6 +50,24 @@ pub fn first_unfilled_uses(body: Body) -> List<Size?> {
   uses
 }
 
+// The calls by name that can run, and whose callee has the name of a variable, in order.
+pub fn calls_named_like_variables(body: Body) -> List<Size> {
+  claim every at in result { at < body.steps.size }
+  claim every at, step in body.steps {
+    result.has(at) == (step.callee_is_variable and body.can_run(at))
+  }
+
+  var calls = List<Size>()
+  for at, step in body.steps {
+    invariant every call in calls { call < at }
+    invariant every i in 0..at { calls.has(i) == body.steps[i].callee_is_variable }
+
+    if step.callee_is_variable { calls.push(at) }
+  }
+
+  body.that_can_run(calls)
+}
+
 fn find_first_uses(body: Body, runs: Tree) -> List<Size?> {
   proved require every at in 0..body.steps.size { runs.has(at) == body.can_run(at) }
   claim result.size == body.pointers.size
