@@ -5,7 +5,7 @@ import subprocess
 import time
 
 
-def check(shape, lines, summary):
+def check(shape, lines, summary, exit_code=1):
     with open("large.ir", "w") as export:
         export.write("collector gc\nnogc strlen\n")
         export.writelines(line + "\n" for line in lines)
@@ -14,7 +14,7 @@ def check(shape, lines, summary):
         [os.environ["PROGRAM"], "large.ir"], capture_output=True, text=True, timeout=60
     )
     print(f"{shape}: {time.monotonic() - began:.1f} s")
-    assert run.returncode == 1, (shape, run.returncode, run.stderr)
+    assert run.returncode == exit_code, (shape, run.returncode, run.stderr)
     report = run.stdout.splitlines()
     assert report[-1] == summary, (shape, report[-1])
     return report
@@ -39,6 +39,17 @@ def interpreter(count):
         yield from (f"op{i}:", f"ptr t{i}", f"t{i} = frame.top", f"register t{i}", "call gc()")
         yield from (f"frame.top = t{i}", f"unregister t{i}", "goto dispatch")
     yield from ("leave:", "unregister frame", "goto dispatch", "}")
+
+
+# An interpreter that dispatches by computed `goto`, so each handler ends in a branch to them all.
+def threaded_interpreter(count):
+    jump = "branch frame.op to " + ", ".join(f"op{i}" for i in range(count))
+    yield from ("function run(ptr frame) {", "ptr " + ", ".join(f"t{i}" for i in range(count)))
+    yield from ("top:", "register frame", "goto next", "next:", jump)
+    for i in range(count):
+        yield from (f"op{i}:", f"t{i} = frame.top", f"register t{i}", "call gc()")
+        yield from (f"frame.top = t{i}", jump)
+    yield "}"
 
 
 # A long row of blocks, with one pointer that's held from the first to the last.
@@ -94,6 +105,13 @@ report = check(
 assert sum(" calls " in line for line in report[4:]) == 100_000
 
 check("interpreter", interpreter(5_000), "5,000 hazards in 1 function, of which 1 may collect")
+
+check(
+    "threaded interpreter",
+    threaded_interpreter(5_000),
+    "0 hazards in 1 function, of which 1 may collect",
+    exit_code=0,
+)
 
 report = check("long path", long_path(200_000), "1 hazard in 1 function, of which 1 may collect")
 assert report[2].count(" -> ") == 200_001
