@@ -10,7 +10,7 @@ import ./pauses { Pauses }
 import ./program {
   Action, Body, Step, is_past_start, reached_means_past_start, run_shows_it_can_run,
 }
-import ./search { Graph, Path, Query, Route, Routes, Tree }
+import ./search { Graph, Overlaps, Path, Query, Route, Routes, Tree }
 
 part proofs/hazards
 
@@ -18,6 +18,8 @@ part proofs/hazards
 pub type Checker {
   pub readonly body: read Body,
   backward: Graph,
+  forward_overlaps: Overlaps,
+  backward_overlaps: Overlaps,
   runs: Tree,
   pauses: Pauses?,             // Most functions never pause, and needn't pay for these searches.
   mentions: List<List<Size>>,  // For each pointer, the steps that name it.
@@ -25,6 +27,7 @@ pub type Checker {
 }
   claim @is_jump == rules.jumps(@body)
   claim is_reversal(@backward, @body.flow)
+  claim @forward_overlaps.graph == @body.flow and @backward_overlaps.graph == @backward
   claim every at in 0..@body.steps.size { @runs.has(at) == @body.can_run(at) }
   claim if @pauses is some(pauses) { pauses.body == @body } else { never_pauses(@body) }
   claim lists_mentions(@mentions, @body, @body.steps.size)
@@ -32,9 +35,13 @@ pub type Checker {
 pub fn Checker.new(body: Body) -> Checker {
   claim result.body == body
 
+  backward = body.flow.reversed()
+  backward_overlaps = Overlaps.of(backward, body.pointers.size)
   Checker {
     body,
-    backward: body.flow.reversed(),
+    backward,
+    forward_overlaps: Overlaps.of(body.flow, body.pointers.size),
+    backward_overlaps,
     runs: body.search_from_entry(),
     pauses: if body.steps.any(step => step.action is :pause) { Pauses.of(body) } else { none },
     mentions: find_mentions(body),
@@ -136,7 +143,7 @@ fn Checker.search_needed(self, pointer: Size) -> Tree {
   claim result.graph == @backward and asks_needed(result.query, @body, pointer)
   claim every at in 0..@body.steps.size { result.has(at) == result.query.reaches(@backward, at) }
 
-  @backward.search(Query {
+  @backward.search_with(@backward_overlaps, Query {
     starts: @mentions[pointer].filter(at => @body.steps[at].reads.has(pointer)),
     barriers: @mentions[pointer].filter(at => assigned_by(@body.steps[at].action) == pointer),
   })
@@ -205,7 +212,7 @@ fn Checker.search_unprotected(self, pointer: Size) -> Tree {
     reached_means_unprotected(query, @body, pointer, at)
   }
 
-  @body.flow.search(query)
+  @body.flow.search_with(@forward_overlaps, query)
 }
 
 fn Checker.search_holding(self, pointer: Size) -> Tree {
@@ -234,7 +241,7 @@ fn Checker.search_holding(self, pointer: Size) -> Tree {
     reached_means_holding(query, @body, pointer, at)
   }
 
-  @body.flow.search(query)
+  @body.flow.search_with(@forward_overlaps, query)
 }
 
 fn assigned_by(action: Action) -> Size? {

@@ -1,5 +1,7 @@
 // Directed graphs, and the breadth-first search that answers each of the checker's questions.
-part routes
+import bitset { BitSet }
+
+part overlaps, routes
 
 // The nodes are numbered from 0.
 pub data Graph { successors: List<List<Size>> }
@@ -93,6 +95,17 @@ pub fn Graph.search(self, query: Query) -> Tree {
   claim result.graph == self and result.query == query
   claim every node in 0..@successors.size { result.has(node) == query.reaches(self, node) }
 
+  @search_with(Overlaps { graph: proof_only(self) }, query)
+}
+
+// Finds the same tree as `search`, but sooner if many nodes lead to the same ones.
+pub fn Graph.search_with(self, overlaps: Overlaps, query: Query) -> Tree {
+  proved require overlaps.graph == self
+  proved require every node in query.starts { @has_node(node) }
+  proved require every node in query.barriers { @has_node(node) }
+  claim result.graph == self and result.query == query
+  claim every node in 0..@successors.size { result.has(node) == query.reaches(self, node) }
+
   var marks = List.filled(@successors.size, Mark.unseen), visits = List<Visit>()
   for node in query.barriers {
     invariant are_in_step(self, query, marks, visits)
@@ -112,7 +125,7 @@ pub fn Graph.search(self, query: Query) -> Tree {
     visits.push(Visit { node, parent: none })
   }
 
-  var parent = 0
+  var parent = 0, tried = BitSet.new()
   while parent < visits.size {
     invariant 0 <= parent <= visits.size
     invariant are_in_step(self, query, marks, visits)
@@ -120,16 +133,24 @@ pub fn Graph.search(self, query: Query) -> Tree {
     invariant every barrier in query.barriers { marks[barrier] is not :unseen }
     invariant every start in query.starts { is_visited(marks, start) }
     invariant are_explored(self, marks, visits, parent)
+    invariant every position, node in overlaps.common {
+      if tried.has(position) { @has_node(node) and marks[node] is not :unseen }
+    }
 
     from = visits[parent].node
-    for done, node in @successors[from] {
+    spec tried_before = tried
+    targets = overlaps.targets_to_try(self, from, edit tried)
+    for done, node in targets {
       invariant parent < visits.size and visits[parent].node == from
       invariant are_in_step(self, query, marks, visits)
       invariant are_justified(self, query, visits)
       invariant every barrier in query.barriers { marks[barrier] is not :unseen }
       invariant every start in query.starts { is_visited(marks, start) }
       invariant are_explored(self, marks, visits, parent)
-      invariant every i in 0..done { marks[@successors[from][i]] is not :unseen }
+      invariant every i in 0..done { marks[targets[i]] is not :unseen }
+      invariant every position, other in overlaps.common {
+        if tried_before.has(position) { @has_node(other) and marks[other] is not :unseen }
+      }
 
       if marks[node] is :unseen {
         marks[node] = :visited(visits.size)

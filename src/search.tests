@@ -1,3 +1,5 @@
+import random { Rng }
+
 type Node = Int where 0 <= it < 6
 
 fn graph_of(edges: [(Node, Node)]) -> Graph {
@@ -48,4 +50,40 @@ test "a route has the ends and the landmarks of the tree's path" (
     passed = path.filter(at => landmarks.any(each => each == at))
     expect routes.to(node) == Route { first: path[0], landmarks: passed, last: node }
   }
+}
+
+// Most nodes lead to much of a shared pool, in any order, and to a few others.
+fn crowded_graph(edit rng: Rng) -> Graph {
+  size = 400
+  pools = List.filled_by(1 + rng.below(2), _ => List.filled_by(100, _ => Size(rng.below(size))))
+  var successors = List<List<Size>>()
+  for _ in 0..size {
+    var targets = List.filled_by(rng.below(3), _ => Size(rng.below(size)))
+    if rng.below(4) > 0 {
+      targets.extend(pools[rng.below(pools.size)].filter(_ => rng.below(10) > 0))
+    }
+
+    rng.shuffle(edit targets)
+    successors.push(targets)
+  }
+
+  Graph { successors }
+}
+
+test "overlaps change neither the order that nodes are found in, nor their paths" (seed: u64) {
+  var rng = random.new(seed)
+  graph = if each(true, false) {
+    crowded_graph(edit rng)
+  } else {
+    crowded_graph(edit rng).reversed()
+  }
+
+  overlaps = Overlaps.of(graph, search_count: 100)
+  expect overlaps.common.size > 50 and overlaps.wide.size > 50
+  query = Query {
+    starts: List.filled_by(1 + rng.below(3), _ => Size(rng.below(400))),
+    barriers: List.filled_by(rng.below(100), _ => Size(rng.below(400))),
+  }
+
+  expect graph.search_with(overlaps, query).visits == graph.search(query).visits
 }

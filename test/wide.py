@@ -1,7 +1,7 @@
 #!/usr/bin/env python3
 # In a function whose lines are very wide, the built program, $PROGRAM, should take about as long
-# with a pointer for each block as with one that they share. Reading those lines should be most of
-# the work, so nothing may go through all of their names again for each pointer.
+# as to read those lines and to check the same pointers in narrow ones. So nothing may go through
+# all of their names again for each pointer.
 import os
 import random
 import resource
@@ -54,13 +54,17 @@ def seconds(lines, hazards):
     return after.ru_utime + after.ru_stime - before.ru_utime - before.ru_stime
 
 
+own = [f"t{i}" for i in range(COUNT)]
+narrow = ["branch frame.op to " + ", ".join(ops)] + ["goto op0"] * (COUNT - 1)
+checking = {habit: seconds(interpreter(narrow, habit, own), habits[habit][2]) for habit in habits}
+
 slow = []
 for dispatch, targets in dispatches.items():
     branches = ["branch frame.op to " + ", ".join(targets(i)) for i in range(COUNT)]
-    shared = seconds(interpreter(branches, "registered by its handler", ["t"] * COUNT), 0)
+    reading = seconds(interpreter(branches, "registered by its handler", ["t"] * COUNT), 0)
     for habit, (_, _, hazards) in habits.items():
-        own = seconds(interpreter(branches, habit, [f"t{i}" for i in range(COUNT)]), hazards)
-        print(f"{dispatch}; {habit}: {own / shared:.1f} times as long")
-        if own / shared > 8:
+        ratio = seconds(interpreter(branches, habit, own), hazards) / (reading + checking[habit])
+        print(f"{dispatch}; {habit}: {ratio:.1f} times as long")
+        if ratio > 5:
             slow.append((dispatch, habit))
 assert not slow, f"{len(slow)} shapes are slow, such as {slow[0]}"

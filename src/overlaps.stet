@@ -1,0 +1,123 @@
+// Lets a search pass over the edges that many nodes have in common. If each of n blocks branches to
+// all n, the first that a search leaves finds them all, and the other n * n edges find nothing.
+part of search
+
+// A node is wide if it has more edges than this, and common if more edges of wide nodes lead to it.
+// It's the number of edges that one word of a BitSet stands for.
+const many = 64
+
+// A wide node's targets. The common ones are given by their positions in `Overlaps.common`.
+data Targets { common: BitSet, others: List<Size> }
+
+// Finding a graph's overlaps takes about as long as this many searches of it.
+const searches_to_repay = 4
+
+pub type Overlaps {
+  pub readonly graph: ProofOnly<Graph>,
+  common: List<Size> = [],
+  wide: Map<Size, Targets> = Map(),
+}
+  claim every from, targets in @wide { are_targets_of(@graph, from, targets, @common) }
+
+// `search_count` is about how many times the graph will be searched.
+pub fn Overlaps.of(graph: Graph, search_count: Size) -> Overlaps {
+  claim result.graph == graph
+
+  if search_count <= searches_to_repay or graph.successors.all(targets => targets.size <= many) {
+    return Overlaps { graph: proof_only(graph) }
+  }
+
+  var counts = List.filled(graph.successors.size, 0)
+  for targets in graph.successors {
+    if targets.size <= many { continue }
+    for node in targets { counts[node] += 1 }
+  }
+
+  var common = List<Size>(), positions = List<Size?>()
+  for node, count in counts {
+    invariant positions.size == node and are_positions_in(common, positions)
+
+    positions.push(if count > many { common.size } else { none })
+    if count > many { common.push(node) }
+  }
+
+  // A set that has more words than its node has edges would cost more than it saves.
+  var wide = Map<Size, Targets>()
+  for from, targets in graph.successors {
+    invariant every other, found in wide { are_targets_of(graph, other, found, common) }
+
+    if targets.size > max(many, common.size / many) {
+      wide[from] = split(graph, from, positions, common)
+    }
+  }
+
+  Overlaps { graph: proof_only(graph), common, wide }
+}
+
+fn split(graph: Graph, from: Size, positions: [Size?], common: [Size]) -> Targets {
+  proved require graph.has_node(from) and are_positions_in(common, positions)
+  claim are_targets_of(graph, from, result, common)
+
+  var targets = Targets { common: BitSet.new(), others: [] }
+  for done, node in graph.successors[from] {
+    invariant every other in targets.others { graph.has_edge(from, other) }
+    invariant every position, other in common {
+      if targets.common.has(position) { graph.has_edge(from, other) }
+    }
+
+    invariant every i in 0..done {
+      targets.others.has(graph.successors[from][i])
+        or is_among(graph.successors[from][i], targets.common, common)
+    }
+
+    if positions[node] is some(position) {
+      targets.common.add(position)
+    } else {
+      targets.others.push(node)
+    }
+  }
+
+  targets
+}
+
+// The node's targets, in order, though its common ones are left out if they've all been tried.
+fn Overlaps.targets_to_try(self, graph: Graph, node: Size, edit tried: BitSet) -> [Size] {
+  from self, graph
+  proved require @graph == graph and graph.has_node(node)
+  claim every target in result { graph.has_edge(node, target) }
+  claim every target in graph.successors[node] {
+    result.has(target) or is_among(target, old tried, @common)
+  }
+
+  claim every position, target in @common {
+    if tried.has(position) { (old tried).has(position) or graph.has_edge(node, target) }
+  }
+
+  all = graph.successors[node]
+  if all.size <= many { return all }
+  targets = @wide.get(node) else return all
+  if tried.has_all(targets.common) { return targets.others }
+  tried.add_all(targets.common)
+  all
+}
+
+spec fn are_targets_of(graph: Graph, from: Int, targets: Targets, common: [Size]) -> Bool {
+  graph.has_node(from)
+    and every node in targets.others { graph.has_edge(from, node) }
+    and every position, node in common {
+      if targets.common.has(position) { graph.has_edge(from, node) }
+    }
+    and every node in graph.successors[from] {
+      targets.others.has(node) or is_among(node, targets.common, common)
+    }
+}
+
+spec fn is_among(node: Int, positions: BitSet, common: [Size]) -> Bool {
+  any position, each in common { each == node and positions.has(position) }
+}
+
+spec fn are_positions_in(common: [Size], positions: [Size?]) -> Bool {
+  every node, position in positions {
+    if position is some(at) { at < common.size and common[at] == node }
+  }
+}
