@@ -42,6 +42,14 @@ def interpreter(branches, habit, pointers):
     yield "}"
 
 
+# Every line uses all of the pointers, as an exporter that lists the live ones at each call might.
+def wide_uses(pointers):
+    yield from ("collector gc", "function f(ptr " + ", ptr ".join(set(pointers)) + ") {", "top:")
+    yield from ("call gc()", *(f"{pointer} = 1" for pointer in pointers))
+    yield from ["use " + ", ".join(pointers)] * len(pointers)
+    yield from ("return", "}")
+
+
 # Processor time, so that other scripts that are running don't count.
 def seconds(lines, hazards):
     with open("wide.ir", "w") as export:
@@ -67,4 +75,10 @@ for dispatch, targets in dispatches.items():
         print(f"{dispatch}; {habit}: {ratio:.1f} times as long")
         if ratio > 5:
             slow.append((dispatch, habit))
+
+pointers = [f"t{i}" for i in range(2 * COUNT)]
+ratio = seconds(wide_uses(pointers), 0) / seconds(wide_uses(["t1000"] * len(pointers)), 0)
+print(f"wide uses: {ratio:.1f} times as long")
+if ratio > 5:
+    slow.append("wide uses")
 assert not slow, f"{len(slow)} shapes are slow, such as {slow[0]}"
