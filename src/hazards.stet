@@ -21,16 +21,18 @@ pub type Checker {
   forward_overlaps: Overlaps,
   backward_overlaps: Overlaps,
   runs: Tree,
-  pauses: Pauses?,             // Most functions never pause, and needn't pay for these searches.
-  mentions: List<List<Size>>,  // For each pointer, the steps that name it.
-  is_jump: List<Bool>,         // Has a flag for each step.
+  pauses: Pauses?,            // Most functions never pause, and needn't pay for these searches.
+  uses: List<List<Size>>,     // For each pointer, the steps that read it.
+  changes: List<List<Size>>,  // And those that assign, register or unregister it.
+  is_jump: List<Bool>,        // Has a flag for each step.
 }
   claim @is_jump == rules.jumps(@body)
   claim is_reversal(@backward, @body.flow)
   claim @forward_overlaps.graph == @body.flow and @backward_overlaps.graph == @backward
   claim every at in 0..@body.steps.size { @runs.has(at) == @body.can_run(at) }
   claim if @pauses is some(pauses) { pauses.body == @body } else { never_pauses(@body) }
-  claim lists_mentions(@mentions, @body, @body.steps.size)
+  claim lists_uses(@uses, @body, @body.steps.size)
+  claim lists_changes(@changes, @body, @body.steps.size)
 
 pub fn Checker.new(body: Body) -> Checker {
   claim result.body == body
@@ -44,7 +46,8 @@ pub fn Checker.new(body: Body) -> Checker {
     backward_overlaps,
     runs: body.search_from_entry(),
     pauses: if body.steps.any(step => step.action is :pause) { Pauses.of(body) } else { none },
-    mentions: find_mentions(body),
+    uses: find_uses(body),
+    changes: find_changes(body),
     is_jump: body.steps.map(step => step.action is :jump),
   }
 }
@@ -144,8 +147,8 @@ fn Checker.search_needed(self, pointer: Size) -> Tree {
   claim every at in 0..@body.steps.size { result.has(at) == result.query.reaches(@backward, at) }
 
   @backward.search_with(@backward_overlaps, Query {
-    starts: @mentions[pointer].filter(at => @body.steps[at].reads.has(pointer)),
-    barriers: @mentions[pointer].filter(at => assigned_by(@body.steps[at].action) == pointer),
+    starts: @uses[pointer],
+    barriers: @changes[pointer].filter(at => assigned_by(@body.steps[at].action) == pointer),
   })
 }
 
@@ -194,13 +197,12 @@ fn Checker.search_unprotected(self, pointer: Size) -> Tree {
     }
   }
 
-  var starts = @mentions[pointer].filter(
-    at => @runs.has(at) and @body.steps[at].action == :unregister(pointer)
-  )
+  var starts =
+    @changes[pointer].filter(at => @runs.has(at) and @body.steps[at].action == :unregister(pointer))
   starts.push(0)
   query = Query {
     starts,
-    barriers: @mentions[pointer].filter(at => @body.steps[at].action == :register(pointer)),
+    barriers: @changes[pointer].filter(at => @body.steps[at].action == :register(pointer)),
   }
 
   prove asks_unprotected(query, @body, pointer)
@@ -224,12 +226,12 @@ fn Checker.search_holding(self, pointer: Size) -> Tree {
   }
 
   query = Query {
-    starts: @mentions[pointer].filter(
+    starts: @changes[pointer].filter(
       at => @runs.has(at)
         and assigned_by(@body.steps[at].action) == pointer
         and @body.steps[at].action is not :assign_null(_)
     ),
-    barriers: @mentions[pointer].filter(at => @body.steps[at].action == :assign_null(pointer)),
+    barriers: @changes[pointer].filter(at => @body.steps[at].action == :assign_null(pointer)),
   }
 
   prove asks_holding(query, @body, pointer)
@@ -252,31 +254,37 @@ fn assigned_by(action: Action) -> Size? {
   }
 }
 
-fn pointers_in(step: Step) -> List<Size> {
-  claim every pointer: Size {
-    if names(step, pointer) { result.has(pointer) }
-  }
-
-  var pointers = copy step.reads
-  if assigned_by(step.action) is some(pointer) { pointers.push(pointer) }
-  if step.action is :register(pointer) | :unregister(pointer) { pointers.push(pointer) }
-  pointers
+fn changed_by(action: Action) -> Size? {
+  if action is :register(pointer) | :unregister(pointer) { pointer } else { assigned_by(action) }
 }
 
-fn find_mentions(body: Body) -> List<List<Size>> {
-  claim lists_mentions(result, body, body.steps.size)
+fn find_uses(body: Body) -> List<List<Size>> {
+  claim lists_uses(result, body, body.steps.size)
 
-  var mentions = List.filled(body.pointers.size, List<Size>())
+  var uses = List.filled(body.pointers.size, List<Size>())
   for at, step in body.steps {
-    pointers = pointers_in(step)
-    for done, pointer in pointers {
-      invariant every i in 0..done {
-        pointers[i] < mentions.size and mentions[pointers[i]].has(at)
-      }
+    invariant lists_uses(uses, body, at)
 
-      mentions[pointer].push(at)
+    for done, pointer in step.reads {
+      invariant lists_uses(uses, body, at)
+      invariant every i in 0..done { step.reads[i] < uses.size and uses[step.reads[i]].has(at) }
+
+      uses[pointer].push(at)
     }
   }
 
-  mentions
+  uses
+}
+
+fn find_changes(body: Body) -> List<List<Size>> {
+  claim lists_changes(result, body, body.steps.size)
+
+  var changes = List.filled(body.pointers.size, List<Size>())
+  for at, step in body.steps {
+    invariant lists_changes(changes, body, at)
+
+    if changed_by(step.action) is some(pointer) { changes[pointer].push(at) }
+  }
+
+  changes
 }

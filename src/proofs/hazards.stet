@@ -7,23 +7,32 @@ spec fn is_reversal(backward: Graph, flow: Graph) -> Bool {
   }
 }
 
-spec fn names(step: Step, pointer: Size) -> Bool {
-  step.reads.has(pointer)
-    or rules.overwrites(step, pointer)
+// Each pointer's list has just steps that read it, and lacks none of the first `count` that do.
+spec fn lists_uses(uses: [List<Size>], body: Body, count: Int) -> Bool {
+  uses.size == body.pointers.size and count <= body.steps.size and every pointer, steps in uses {
+    (every at in steps { at < body.steps.size and body.steps[at].reads.has(pointer) })
+      and every at in 0..count {
+        if body.steps[at].reads.has(pointer) { steps.has(at) }
+      }
+  }
+}
+
+spec fn is_change(step: Step, pointer: Size) -> Bool {
+  rules.overwrites(step, pointer)
     or step.action == :register(pointer)
     or step.action == :unregister(pointer)
 }
 
-// None of the first `count` steps is missing from the list of a pointer that it names.
-spec fn lists_mentions(mentions: [List<Size>], body: Body, count: Int) -> Bool {
-  mentions.size == body.pointers.size
+// None of the first `count` steps is missing from the list of a pointer that it changes.
+spec fn lists_changes(changes: [List<Size>], body: Body, count: Int) -> Bool {
+  changes.size == body.pointers.size
     and count <= body.steps.size
-    and every steps in mentions {
+    and every steps in changes {
       every at in steps { at < body.steps.size }
     }
-    and every pointer in 0..mentions.size {
+    and every pointer in 0..changes.size {
       every at in 0..count {
-        if names(body.steps[at], pointer) { mentions[pointer].has(at) }
+        if is_change(body.steps[at], pointer) { changes[pointer].has(at) }
       }
     }
 }
