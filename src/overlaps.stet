@@ -41,14 +41,15 @@ pub fn Overlaps.of(graph: Graph, search_count: Size) -> Overlaps {
     if count > many { common.push(node) }
   }
 
-  // A set that has more words than its node has edges would cost more than it saves.
+  // A set costs more than it saves unless it stands for many edges, and more than it has words.
+  least = max(many, common.size / many)
   var wide = Map<Size, Targets>()
   for from, targets in graph.successors {
     invariant every other, found in wide { are_targets_of(graph, other, found, common) }
 
-    if targets.size > max(many, common.size / many) {
-      wide[from] = split(graph, from, positions, common)
-    }
+    if targets.size <= least { continue }
+    parts = split(graph, from, positions, common)
+    if targets.size - parts.others.size > least { wide[from] = parts }
   }
 
   Overlaps { graph: proof_only(graph), common, wide }
@@ -80,25 +81,25 @@ fn split(graph: Graph, from: Size, positions: [Size?], common: [Size]) -> Target
   targets
 }
 
-// The node's targets, in order, though its common ones are left out if they've all been tried.
-fn Overlaps.targets_to_try(self, graph: Graph, node: Size, edit tried: BitSet) -> [Size] {
-  from self, graph
-  proved require @graph == graph and graph.has_node(node)
-  claim every target in result { graph.has_edge(node, target) }
-  claim every target in graph.successors[node] {
-    result.has(target) or is_among(target, old tried, @common)
+// A wide node's other targets, if its common ones have all been tried. Otherwise the search has to
+// go through every target, so they count as tried from now on.
+fn Overlaps.shortcut(self, node: Size, edit tried: BitSet) -> [Size]? {
+  from self
+  claim if result is some(others) {
+    (every target in others { @graph.has_edge(node, target) })
+      and every target in @graph.successors[node] {
+        others.has(target) or is_among(target, old tried, @common)
+      }
   }
 
   claim every position, target in @common {
-    if tried.has(position) { (old tried).has(position) or graph.has_edge(node, target) }
+    if tried.has(position) { (old tried).has(position) or @graph.has_edge(node, target) }
   }
 
-  all = graph.successors[node]
-  if all.size <= many { return all }
-  targets = @wide.get(node) else return all
+  targets = try @wide.get(node)
   if tried.has_all(targets.common) { return targets.others }
   tried.add_all(targets.common)
-  all
+  none
 }
 
 spec fn are_targets_of(graph: Graph, from: Int, targets: Targets, common: [Size]) -> Bool {

@@ -138,26 +138,13 @@ pub fn Graph.search_with(self, overlaps: Overlaps, query: Query) -> Tree {
     }
 
     from = visits[parent].node
-    spec tried_before = tried
-    targets = overlaps.targets_to_try(self, from, edit tried)
-    for done, node in targets {
-      invariant parent < visits.size and visits[parent].node == from
-      invariant are_in_step(self, query, marks, visits)
-      invariant are_justified(self, query, visits)
-      invariant every barrier in query.barriers { marks[barrier] is not :unseen }
-      invariant every start in query.starts { is_visited(marks, start) }
-      invariant are_explored(self, marks, visits, parent)
-      invariant every i in 0..done { marks[targets[i]] is not :unseen }
-      invariant every position, other in overlaps.common {
-        if tried_before.has(position) { @has_node(other) and marks[other] is not :unseen }
-      }
-
-      if marks[node] is :unseen {
-        marks[node] = :visited(visits.size)
-        visits.push(Visit { node, parent })
-      }
+    if @successors[from].size > many and overlaps.shortcut(from, edit tried) is some(others) {
+      visit_unseen(others, parent, edit marks, edit visits)
+    } else {
+      visit_unseen(@successors[from], parent, edit marks, edit visits)
     }
 
+    prove every node in @successors[from] { marks[node] is not :unseen }
     parent += 1
   }
 
@@ -167,6 +154,27 @@ pub fn Graph.search_with(self, overlaps: Overlaps, query: Query) -> Tree {
   }
 
   tree
+}
+
+// It's inline so that the usual call, with the graph's own list, needs no guard for each edge.
+inline fn visit_unseen(
+  nodes: [Size],
+  parent: Size,
+  edit marks: List<Mark>,
+  edit visits: List<Visit>,
+) {
+  claim are_added(nodes, parent, old marks, old visits, marks, visits)
+  claim every node in nodes { node < marks.size and marks[node] is not :unseen }
+
+  for done, node in nodes {
+    invariant are_added(nodes, parent, old marks, old visits, marks, visits)
+    invariant every i in 0..done { nodes[i] < marks.size and marks[nodes[i]] is not :unseen }
+
+    if marks[node] is :unseen {
+      marks[node] = :visited(visits.size)
+      visits.push(Visit { node, parent })
+    }
+  }
 }
 
 pub fn Tree.has(self, node: Int) -> Bool { @marks.get(node) is some(:visited(_)) }
@@ -229,6 +237,32 @@ spec fn are_justified(graph: Graph, query: Query, visits: [Visit]) -> Bool {
       query.is_start(visit.node)
     }
   }
+}
+
+// Whether all that's changed is that some unseen `nodes` have been visited, from this parent.
+spec fn are_added(
+  nodes: [Size],
+  parent: Size,
+  old_marks: [Mark],
+  old_visits: [Visit],
+  marks: [Mark],
+  visits: [Visit],
+) -> Bool {
+  marks.size == old_marks.size
+    and old_visits.is_prefix_of(visits)
+    and every at in old_visits.size..visits.size {
+      visits[at].parent == parent
+        and nodes.has(visits[at].node)
+        and is_visited(marks, visits[at].node)
+        and old_marks[visits[at].node] is :unseen
+    }
+    and every node, mark in marks {
+      mark == old_marks[node]
+        or (old_marks[node] is :unseen
+          and mark is :visited(at)
+          and at < visits.size
+          and visits[at].node == node)
+    }
 }
 
 // No edge of the first `count` visits is left to follow.
