@@ -275,8 +275,19 @@ These are only tested:
 That a loaded program's indexes are in range is checked at run time. The proofs don't show that a
 check finishes, or rule out a panic, which exits with 101.
 
+## Time
+
 Time grows in step with the export and the report, and 100,000 small functions take under a second.
-The exception is a function with thousands of pointers, where it grows as pointers times lines:
-30,000 lines with 5,000 pointers take up to about 5 seconds, and four times as many of each can take
-nearly two minutes. The report itself can be large, since each hazard lists all of its blocks and
-calls.
+The report itself can be large, since each hazard lists all of its blocks and calls.
+
+The exception is a function with thousands of pointers, since each pointer has searches of its own.
+There time grows as pointers times lines: 30,000 lines with 5,000 pointers take up to about 5
+seconds, and four times as many of each can take nearly two minutes. Its branches add to that:
+- Each label of a branch is paid for again with each pointer. If 5,000 of those lines are branches
+  to 60 blocks each, the check takes up to about 10 seconds.
+- Labels that wide branches share, in any order, cost about a 64th as much. So an interpreter whose
+  5,000 handlers each have a pointer and branch to all 5,000 (195 MB) takes about 5 seconds and
+  1.6 GB, or 10 seconds if every handler has a hazard. Twice the handlers take half a minute.
+- That saves nothing on a branch that leads to a shared block that the branches before it didn't.
+  If thousands do, as when each of those handlers branches to the next and to all before it, the
+  check can still take several minutes.
