@@ -69,10 +69,10 @@ defined nor declared is assumed to collect.
 | `branch VALUE to LABEL, …` | May go to any of those blocks, whatever the value. |
 | `return`, `return VALUE` | Leaves the function. |
 
-A VALUE is made of variables, fields such as `a.b.c`, whole numbers and `null`. They may have `-`,
-`!` or `~` before them and C's binary operators between them, but no parentheses. A name has ASCII
-letters, digits, `_` and `$`, and doesn't begin with a digit. A number is decimal, or hexadecimal
-after `0x`, and has no suffix.
+A VALUE is made of variables, fields such as `a.b.c`, whole numbers and `null`. Each may have one `-`,
+`!` or `~` before it, and they may have C's binary operators between them, but no parentheses. A name
+has ASCII letters, digits, `_` and `$`, doesn't begin with a digit, and isn't `null`. A number is
+decimal, or hexadecimal after `0x`, and has no suffix.
 
 A callee can't assign its caller's variable, so C's `fill(&q, &r)` has to be spelled out. Export it
 as one call, and then an assignment to each variable:
@@ -122,10 +122,6 @@ In return, each unpaused call of it that can run is an error, whatever pointers 
 If such a function has no body, it's still unknown, so that call can be a hazard too. Its name can't
 also be declared `collector` or `nogc`, and gets a warning if it's neither defined nor called.
 
-There are two limits:
-- A function that switches collection on for its caller can't be exported.
-- Nobody checks a call of a `needs_pause` function through a variable, or from outside the export.
-
 ## Functions that never return
 
 Every block ends with a jump, even after a call of `abort`. Declare such a function `noreturn`, in
@@ -156,8 +152,8 @@ Paths end only at declarations that stand, so ignoring one can expose another. N
 than that forces, so two functions that always call each other both stand. A function that has no
 body is taken on trust.
 
-**Don't declare a function `noreturn` if it leaves by `longjmp` or an exception.** The export can't
-show where that lands, so hazards from there on could go unreported.
+**Don't declare a function `noreturn` if it leaves by `longjmp` or an exception.** That would end the
+path before the `branch` to its handler (see Limits), so hazards there could go unreported.
 
 ## Warnings
 
@@ -200,8 +196,31 @@ no report. The message is for the first that applies:
 So to check part of an engine, include a file that declares the collector, and one that defines or
 calls it.
 
-Two slips still go unnoticed, and can let a hazard pass: a file that's cut between two functions,
-and a second collector that nobody declared.
+## Limits
+
+These can let an unsafe engine pass, with no warning:
+- **Lost input.** An export has no closing line. So a file can pass if it's cut between two
+  functions, in a comment or inside a declaration, if it's just a form feed, or if it's being
+  rewritten in place during the check. Replace it by renaming instead. An empty file isn't noticed
+  in `cat *.ir | gchazards`, so name the files.
+- **A call that can throw needs a `branch` to its handler.** Nothing else shows where an exception
+  or a `longjmp` lands, so a hazard there is missed, even with no `noreturn`. Follow each such call
+  with a line such as `branch 1 to next, caught`, and assign its result only in `next`.
+- **A callee's `resume` never ends its caller's pause,** nor the one that a `needs_pause` function
+  runs in. So a function that switches collection on for its caller can't be exported, and if the
+  engine's switch is a flag and not a count, even a callee's own `pause` and `resume` are unsafe.
+- **A call of a `needs_pause` function isn't checked** if it's through a variable, or from outside
+  the export. The body still counts as paused.
+- **Some things are taken on trust:** that no object is kept in an `int`, that every collector is
+  declared, and a `nogc` or `noreturn` on a function that has no body.
+
+These stop the check, or report what can't happen:
+- `null` can't be a name, even of a field, a function or a label, so `vm.null` is refused.
+- A term takes only one of `-`, `!` and `~`, so `!!p` is refused.
+- All of the files share one set of names, so the exporter has to rename `static` functions that
+  have the same name.
+- A function that collects only on its way to a `noreturn` call, as an assertion's helper may, still
+  makes hazards in its callers.
 
 ## What's proved, and what's tested
 
@@ -238,9 +257,12 @@ These are proved of any export, once it's loaded. Paths may loop any number of t
 - The chain of calls is real too, and has no paused call. Below the hazard's own call, each line
   number is that of the caller's first such call that can run and isn't paused.
 - The functions are sorted by file name, and then by line.
+- For the warnings, the checker finds just the `needs_pause` names that are neither defined nor
+  called, a function's first `return` that can run, and each pointer that's used but never given an
+  object, with its first use (src/completeness.stet, src/slips.stet).
 
 Putting the paths and chains into words, keeping the report in that order and passing it to standard
-output are only tested.
+output are only tested. So are writing the warnings, and telling which calls have a variable's name.
 
 These are proved of loading:
 - It succeeds only if every named file was read and isn't empty, and every line was parsed and
@@ -270,6 +292,7 @@ These are only tested:
 | The rest of the report: its wording, warnings and summary, the order within a function, that each hazard and error comes once, and that paths and chains are the shortest | Against a slow model, on random exports of up to three files that use every kind of line (src/model.tests) |
 | That a "not paused" path is chosen as an unprotected one is | By swapping pauses for registrations in random functions (src/report.tests) |
 | That `noreturn` doesn't change which chain is shown in a tie, or which missing collector is named | By examples (src/collection.tests), and the model in src/sketches.tests |
+| That passing over the labels that wide branches share changes no path, even in a tie | Against the plain search, on random graphs (src/search.tests) |
 | Other error messages, exit code 3, large exports and how time grows | By examples, and the scripts in test/ |
 
 That a loaded program's indexes are in range is checked at run time. The proofs don't show that a

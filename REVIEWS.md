@@ -121,3 +121,7 @@ These go on from the list above, and are written in the same way. Each exits wit
     it's cut to `needs_pause li`, and README.md names only a cut between functions. And while an
     export with a hazard was being rewritten in place, 14 checks of 300 passed. One of its 4 KB
     writes ended between two functions. A file that was replaced by renaming never passed.
+
+## What the owner decided
+Points 1, 2, 3 and 12 now get warnings, and the interpreter takes seconds. The other points stay as
+they are, and README.md gives each as a limit.

@@ -118,3 +118,10 @@ test "the cautious export of a callee that fills in pointers checks that call to
   expect hazards_in("register q; q = q; call gc(); use q; unregister q; return") == []
   expect hazards_in("q = q; call fill(); use q; call gc(); return q") == ["q [4, 5]"]
 }
+
+// This is README.md's way to export a call that can throw.
+test "a use in a handler counts if the call branches to it" {
+  expect hazards_in(
+    "call gc(); branch 1 to next, caught; next:; p = 1; return p; caught:; return p"
+  ) == ["p [1, 2, 7]"]
+}
