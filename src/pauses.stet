@@ -88,6 +88,12 @@ pub fn stray_resumes(body: Body) -> List<Size> {
   }
 
   resumes = body.that_can_run(steps_that(body, :resume))
+
+  // Without this step, the proof only just passes.
+  prove every at in 0..body.steps.size {
+    if rules.is_stray_resume(body, at) { resumes.has(at) }
+  }
+
   if resumes.is_empty() { return [] }
   paused = search_paused(body)
   backward = body.flow.reversed()
