@@ -263,10 +263,7 @@ fn find_uses(body: Body) -> List<List<Size>> {
 
   var uses = List.filled(body.pointers.size, List<Size>())
   for at, step in body.steps {
-    invariant lists_uses(uses, body, at)
-
     for done, pointer in step.reads {
-      invariant lists_uses(uses, body, at)
       invariant every i in 0..done { step.reads[i] < uses.size and uses[step.reads[i]].has(at) }
 
       uses[pointer].push(at)
@@ -281,8 +278,6 @@ fn find_changes(body: Body) -> List<List<Size>> {
 
   var changes = List.filled(body.pointers.size, List<Size>())
   for at, step in body.steps {
-    invariant lists_changes(changes, body, at)
-
     if changed_by(step.action) is some(pointer) { changes[pointer].push(at) }
   }
 

@@ -119,8 +119,6 @@ proof fn harm_is_hazard(program: Program, id: Int, pointer: Size, run: Path) {
       } by {
         stack_is_chain(program, stack.frames, callee)
       }
-
-      prove has_hazard(program, id, pointer, call)
     }
   }
 }

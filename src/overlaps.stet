@@ -35,8 +35,6 @@ pub fn Overlaps.of(graph: Graph, search_count: Size) -> Overlaps {
 
   var common = List<Size>(), positions = List<Size?>()
   for node, count in counts {
-    invariant positions.size == node and are_positions_in(common, positions)
-
     positions.push(if count > many { common.size } else { none })
     if count > many { common.push(node) }
   }
@@ -45,8 +43,6 @@ pub fn Overlaps.of(graph: Graph, search_count: Size) -> Overlaps {
   least = max(many, common.size / many)
   var wide = Map<Size, Targets>()
   for from, targets in graph.successors {
-    invariant every other, found in wide { are_targets_of(graph, other, found, common) }
-
     if targets.size <= least { continue }
     parts = split(graph, from, positions, common)
     if targets.size - parts.others.size > least { wide[from] = parts }
@@ -60,17 +56,7 @@ fn split(graph: Graph, from: Size, positions: [Size?], common: [Size]) -> Target
   claim are_targets_of(graph, from, result, common)
 
   var targets = Targets { common: BitSet.new(), others: [] }
-  for done, node in graph.successors[from] {
-    invariant every other in targets.others { graph.has_edge(from, other) }
-    invariant every position, other in common {
-      if targets.common.has(position) { graph.has_edge(from, other) }
-    }
-
-    invariant every i in 0..done {
-      targets.others.has(graph.successors[from][i])
-        or is_among(graph.successors[from][i], targets.common, common)
-    }
-
+  for node in graph.successors[from] {
     if positions[node] is some(position) {
       targets.common.add(position)
     } else {

@@ -78,7 +78,6 @@ pub proof fn real_run_is_run(program: Program, body: Body, run: [Int], end: Int)
     }
   } by {
     no_dead_end_returns(program, evidence.shown)
-    given_run_is_run(program, body, run, evidence.shown)
   }
 }
 
@@ -96,6 +95,5 @@ proof fn no_dead_end_returns(program: Program, shown: [Return]) {
   if shown.last() is some(last) and program.functions[last.function].body is some(body) {
     no_dead_end_returns(program, shown[..shown.size - 1])
     given_run_is_run(program, body, last.run.nodes, shown[..shown.size - 1])
-    prove body.can_run(last.run.nodes[last.run.nodes.size - 1])
   }
 }

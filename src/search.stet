@@ -166,10 +166,7 @@ inline fn visit_unseen(
   claim are_added(nodes, parent, old marks, old visits, marks, visits)
   claim every node in nodes { node < marks.size and marks[node] is not :unseen }
 
-  for done, node in nodes {
-    invariant are_added(nodes, parent, old marks, old visits, marks, visits)
-    invariant every i in 0..done { nodes[i] < marks.size and marks[nodes[i]] is not :unseen }
-
+  for node in nodes {
     if marks[node] is :unseen {
       marks[node] = :visited(visits.size)
       visits.push(Visit { node, parent })

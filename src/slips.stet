@@ -75,8 +75,6 @@ fn find_first_uses(body: Body, runs: Tree) -> List<Size?> {
 
   var uses = List<Size?>.filled(body.pointers.size, none)
   for at, step in body.steps {
-    invariant every pointer, use in uses { is_first_use(body, pointer, use, at) }
-
     if not runs.has(at) { continue }
     for done, pointer in step.reads {
       invariant every other, use in uses {

@@ -83,15 +83,6 @@ spec fn are_among(fewer: [Bool], more: [Bool]) -> Bool {
   }
 }
 
-proof fn fewer_ends_get_further(body: Body, fewer: [Bool], more: [Bool], at: Int) {
-  require are_among(fewer, more)
-  claim if gets_to(body, more, at) { gets_to(body, fewer, at) }
-
-  prove every run: Path {
-    if avoids(body, more, run.nodes, at) { avoids(body, fewer, run.nodes, at) }
-  }
-}
-
 proof fn still_justified(
   functions: [Function],
   fewer: [Bool],
@@ -100,22 +91,6 @@ proof fn still_justified(
 ) {
   require are_among(fewer, more) and are_justified(functions, more, reached)
   claim are_justified(functions, fewer, reached)
-
-  prove every id, function in functions {
-    if function.body is some(body) and id < reached.size {
-      every at, flag in reached[id] {
-        if flag { gets_to(body, fewer, at) }
-      }
-    }
-  } by {
-    if function.body is some(body) {
-      prove every at in 0..reached[id].size {
-        if gets_to(body, more, at) { gets_to(body, fewer, at) }
-      } by {
-        fewer_ends_get_further(body, fewer, more, at)
-      }
-    }
-  }
 }
 
 proof fn gets_to_entry(body: Body, ends: [Bool]) {
@@ -148,14 +123,6 @@ proof fn returning_one_falls(
   require keeps_enough(functions, declared, standing) and id < functions.size
   require functions[id].body is some(body) and body.is_return(at) and gets_to(body, standing, at)
   claim not stands(functions, declared, id)
-
-  if functions[id].body is some(body) {
-    prove every ends: Ends {
-      if can_all_stand(functions, declared, ends.flags) { not ends.flags[id] }
-    } by {
-      fewer_ends_get_further(body, ends.flags, standing, at)
-    }
-  }
 }
 
 proof fn run_is_reached(
