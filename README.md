@@ -69,10 +69,10 @@ defined nor declared is assumed to collect.
 | `branch VALUE to LABEL, …` | May go to any of those blocks, whatever the value. |
 | `return`, `return VALUE` | Leaves the function. |
 
-A VALUE is made of variables, fields such as `a.b.c`, whole numbers and `null`. Each may have one `-`,
-`!` or `~` before it, and they may have C's binary operators between them, but no parentheses. A name
-has ASCII letters, digits, `_` and `$`, doesn't begin with a digit, and isn't `null`. A number is
-decimal, or hexadecimal after `0x`, and has no suffix.
+A VALUE is made of variables, fields such as `a.b.c`, whole numbers and `null`. Each may have one
+`-`, `!` or `~` before it, and they may have C's binary operators between them, but no parentheses.
+A name has ASCII letters, digits, `_` and `$`, doesn't begin with a digit, and isn't `null`. A
+number is decimal, or hexadecimal after `0x`, and has no suffix.
 
 A callee can't assign its caller's variable, so C's `fill(&q, &r)` has to be spelled out. Export it
 as one call, and then an assignment to each variable:
@@ -152,8 +152,8 @@ Paths end only at declarations that stand, so ignoring one can expose another. N
 than that forces, so two functions that always call each other both stand. A function that has no
 body is taken on trust.
 
-**Don't declare a function `noreturn` if it leaves by `longjmp` or an exception.** That would end the
-path before the `branch` to its handler (see Limits), so hazards there could go unreported.
+**Don't declare a function `noreturn` if it leaves by `longjmp` or an exception.** That would end
+the path before the `branch` to its handler (see Limits), so hazards there could go unreported.
 
 ## Warnings
 
