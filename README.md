@@ -309,8 +309,8 @@ seconds, and four times as many of each can take nearly two minutes. Its branche
 - Each label of a branch is paid for again with each pointer. If 5,000 of those lines are branches
   to 60 blocks each, the check takes up to about 10 seconds.
 - Labels that wide branches share, in any order, cost about a 64th as much. So an interpreter whose
-  5,000 handlers each have a pointer and branch to all 5,000 (195 MB) takes about 5 seconds and
-  1.6 GB, or 10 seconds if every handler has a hazard. Twice the handlers take half a minute.
+  5,000 handlers each have a pointer and branch to all 5,000 (195 MB) takes 5 to 8 seconds and
+  1.6 GB, or up to 12 seconds if each has a hazard. Twice the handlers take about 40 seconds.
 - That saves nothing on a branch that leads to a shared block that the branches before it didn't.
   If thousands do, as when each of those handlers branches to the next and to all before it, the
   check can still take several minutes.
