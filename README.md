@@ -108,7 +108,8 @@ from the entry or from a `resume`:
       not paused since line 25: more -> body
 
 Pauses don't nest, so **export only the outermost of nested pauses.** A `resume` that can run, but
-that no path gets to with a pause of its own function in force, is refused with exit code 2.
+that no path gets to with a pause of its own function in force, is refused with exit code 2. If
+even one path gets to it paused, it's accepted, and does nothing on the others.
 
 A callee's body is checked as beginning unpaused. If a helper only ever runs with collection off,
 declare it `needs_pause`, in any file. Every call in its body is then paused, even after a `resume`.
