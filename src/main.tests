@@ -17,7 +17,42 @@ fn with_tool(scene: fn()) {
   })
 }
 
-fn refusal(message: Str) -> CommandResult {
+pub data File { name: Text, contents: List<u8> }
+
+// An export marks each line that its test names, as in `# line 7`. The marks are checked here.
+pub fn File.new(name: Str, contents: [u8]) -> File {
+  expect_right_marks(contents)
+  File { name, contents }
+}
+
+fn expect_right_marks(export: [u8]) {
+  for index, line in export.utf8_lossy().lines() {
+    if line.cut_text("# line ").1 is some(mark) { expect mark.to_int() == index + 1 }
+  }
+}
+
+// Runs the command on a machine that has just these files.
+pub fn run_tool(arguments: Str, files: [File] = [], input: [u8] = []) -> CommandResult {
+  var run = CommandResult {}
+  scenarios.run(main, autostart: false, () => {
+    for file in files { write_file(file.name, file.contents) }
+    run = run_command(arguments, input: input)
+  })
+
+  run
+}
+
+// Names the files on the command line, in this order.
+pub fn run_on(files: [File]) -> CommandResult {
+  run_tool(files.map(file => file.name).join(" "), files)
+}
+
+pub fn run_on_input(input: [u8]) -> CommandResult {
+  expect_right_marks(input)
+  run_tool("", input: input)
+}
+
+pub fn refusal(message: Str) -> CommandResult {
   CommandResult { exit_code: 2, stderr: "gchazards: {message}\n" }
 }
 
@@ -247,127 +282,6 @@ test "the command line has help" with scenarios {
   })
 }
 
-test "a constructor that pauses has no hazard, and causes none in its callers" with scenarios {
-  stdout = "0 hazards in 3 functions, of which 1 may collect\n"
-  with_tool(() => {
-    write_file(
-      "pair.ir",
-      expand(
-        "collector gc; nogc make_pair; function alloc() [; top:; call gc(); return 1; ]; "
-          + "function make_pair(ptr a, ptr b, int hook) [; ptr c; top:; pause; c = call alloc(); "
-          + "call *hook(c); call mystery(); call gc(); c.head = a; c.tail = b; resume; return c; "
-          + "]; "
-          + "function user(ptr env) [; ptr r; top:; r = call make_pair(env, env, 0); env.last = r; "
-          + "return; ]"
-      ),
-    )
-    expect run_command("pair.ir") == CommandResult { stdout }
-  })
-}
-
-test "no chain goes through a paused call" with scenarios {
-  stdout = """
-    chain.ir:26: hazard in f: `p` is held across a call to grow
-      unprotected since entry: top
-      used later at line 28: top
-      calls that lead to a collection:
-        chain.ir:26: f calls grow
-        chain.ir:13: grow calls slow
-        chain.ir:4: slow calls gc, the collector
-
-    chain.ir:27: hazard in f: `p` is held across a call to log
-      unprotected since entry: top
-      used later at line 28: top
-      calls that lead to a collection:
-        chain.ir:27: f calls log
-        chain.ir:21: log calls write, which is unknown and assumed to collect
-
-    2 hazards in 4 functions, of which 4 may collect
-
-    """
-  with_tool(() => {
-    write_file(
-      "chain.ir",
-      expand(
-        "collector gc; function slow() [; top:; call gc(); return; ]; "
-          + "function grow() [; top:; pause; call gc(); call slow(); resume; call slow(); return; "
-          + "]; "
-          + "function log() [; top:; pause; call gc(); resume; call write(); return; ]; "
-          + "function f(ptr p) [; top:; call grow(); call log(); return p; ]"
-      ),
-    )
-    expect run_command("chain.ir") == CommandResult { exit_code: 1, stdout }
-  })
-}
-
-test "a pause belongs to its function, and its words are still names" with scenarios {
-  stdout = """
-    <stdin>:9: hazard in helper: `resume` is held across a call to gc
-      unprotected since entry: pause
-      used later at line 10: pause
-      calls that lead to a collection:
-        <stdin>:9: helper calls gc, the collector
-
-    <stdin>:15: hazard in f: `pause` is held across a call to gc
-      unprotected since entry: top
-      used later at line 18: top
-      calls that lead to a collection:
-        <stdin>:15: f calls gc, the collector
-
-    <stdin>:20: hazard in f: `pause` is held across a call to gc
-      unprotected since entry: top
-      used later at line 21: top
-      calls that lead to a collection:
-        <stdin>:20: f calls gc, the collector
-
-    3 hazards in 3 functions, of which 2 may collect
-
-    """
-  input = expand(
-    "collector gc; function off() [; top:; pause; return; ]; "
-      + "function helper(ptr resume) [; pause:; call gc(); return resume; ]; "
-      + "function f(ptr pause) [; top:; call off(); call gc(); pause; pause; "
-      + "pause = call helper(pause); resume; call gc(); return pause; ]"
-  )
-  with_tool(() => {
-    expect run_command("", input: input) == CommandResult { exit_code: 1, stdout }
-  })
-}
-
-test "a hazard that some path gets to paused shows the path that doesn't" with scenarios {
-  stdout = """
-    paths.ir:12: hazard in either: `p` is held across a call to gc
-      unprotected since entry: top -> off -> fill
-      not paused since entry: top -> root -> fill
-      used later at line 14: fill
-      calls that lead to a collection:
-        paths.ir:12: either calls gc, the collector
-
-    paths.ir:21: hazard in again: `p` is held across a call to gc
-      unprotected since entry: top -> body
-      not paused since line 25: more -> body
-      used later at line 22: body
-      calls that lead to a collection:
-        paths.ir:21: again calls gc, the collector
-
-    2 hazards in 2 functions, of which 2 may collect
-
-    """
-  with_tool(() => {
-    write_file(
-      "paths.ir",
-      expand(
-        "collector gc; function either(ptr p, int n) [; top:; branch n to off, root; off:; "
-          + "pause; goto fill; root:; register p; goto fill; fill:; call gc(); resume; return p; "
-          + "]; "
-          + "function again(ptr p, int n) [; top:; pause; goto body; body:; call gc(); use p; "
-          + "branch n to more, done; more:; resume; goto body; done:; return; ]"
-      ),
-    )
-    expect run_command("paths.ir") == CommandResult { exit_code: 1, stdout }
-  })
-}
-
 test "a function can't resume its caller's pause" with scenarios {
   with_tool(() => {
     write_file(
@@ -391,31 +305,6 @@ test "a name can't be declared both nogc and needs_pause" with scenarios {
     )
     expect run_command("clash.ir")
       == refusal("clash.ir:3: `link` is declared both `nogc` and `needs_pause`")
-  })
-}
-
-test "only an unpaused call of a needs_pause function is an error" with scenarios {
-  stdout = """
-    rules.ir:2: warning: never_seen is declared `needs_pause`, but is neither defined nor called
-
-    list.ir:22: error: bad calls link, which needs a pause
-      not paused since entry: top
-
-    0 hazards in 3 functions, of which 0 may collect; 1 unpaused call
-
-    """
-  with_tool(() => {
-    write_file(
-      "list.ir",
-      expand(
-        "function link(ptr a) [; top:; pause; resume; call gc(); call link(a); return a; ]; "
-          + "function good(ptr a) [; top:; pause; call link(a); resume; return a; dead:; resume; "
-          + "call link(a); return; ]; "
-          + "function bad(ptr a) [; top:; call link(a); return a; ]"
-      ),
-    )
-    write_file("rules.ir", expand("collector gc; needs_pause link, never_seen"))
-    expect run_command("list.ir rules.ir") == CommandResult { exit_code: 1, stdout }
   })
 }
 
