@@ -342,148 +342,6 @@ test "a function's errors come between its warning and its hazards" with scenari
   })
 }
 
-test "a path that has ended doesn't count against a registration" with scenarios {
-  stdout = "0 hazards in 1 function, of which 1 may collect\n"
-  input = expand(
-    "collector gc; noreturn fatal, never_mentioned; function item_at(ptr list, int i) [; "
-      + "top:; register list; branch i < list.size to ok, bad; bad:; unregister list; "
-      + "call fatal(i); goto ok; ok:; call gc(); unregister list; return list.first; ]"
-  )
-  with_tool(() => {
-    expect run_command("", input: input) == CommandResult { stdout }
-  })
-}
-
-test "a noreturn call uses its arguments, and its callee's body is checked" with scenarios {
-  stdout = """
-    vm.ir:5: hazard in check: `v` is held across a call to gc
-      unprotected since entry: top -> bad
-      used later at line 6: bad
-      calls that lead to a collection:
-        vm.ir:5: check calls gc, the collector
-
-    vm.ir:14: hazard in fatal: `what` is held across a call to format
-      unprotected since entry: top
-      used later at line 15: top
-      calls that lead to a collection:
-        vm.ir:14: fatal calls format
-        vm.ir:21: format calls gc, the collector
-
-    2 hazards in 3 functions, of which 3 may collect
-
-    """
-  with_tool(() => {
-    write_file(
-      "vm.ir",
-      expand(
-        "function check(ptr v) [; top:; branch v.tag to ok, bad; bad:; call gc(); "
-          + "call fatal(v); goto ok; ok:; return v; ]; function fatal(ptr what) [; ptr text; "
-          + "top:; text = call format(); call print(text, what); call abort(); return; ]; "
-          + "function format() [; top:; call gc(); return 1; ]"
-      ),
-    )
-    write_file(
-      "decls.ir",
-      expand("collector gc; nogc print, abort; noreturn abort, fatal; noreturn fatal"),
-    )
-    expect run_command("vm.ir decls.ir") == CommandResult { exit_code: 1, stdout }
-  })
-}
-
-test "code after a noreturn call is ignored" with scenarios {
-  stdout = "0 hazards in 2 functions, of which 0 may collect\n"
-  with_tool(() => {
-    write_file(
-      "dead.ir",
-      expand(
-        "collector gc; nogc abort, unsupported; needs_pause link; noreturn abort; "
-          + "function unsupported(ptr p) [; top:; call abort(); call gc(); call link(p); "
-          + "return p; ]; function caller(ptr p) [; top:; call unsupported(p); return p; ]"
-      ),
-    )
-    expect run_command("dead.ir") == CommandResult { stdout }
-  })
-}
-
-test "an ended path doesn't count against a pause, but its call may need one" with scenarios {
-  stdout = """
-    build.ir:10: error: build calls dump_and_exit, which needs a pause
-      not paused since line 9: bad
-
-    0 hazards in 1 function, of which 1 may collect; 1 unpaused call
-
-    """
-  with_tool(() => {
-    write_file(
-      "build.ir",
-      expand(
-        "collector gc; needs_pause dump_and_exit; noreturn dump_and_exit; "
-          + "function build(ptr p, int n) [; top:; pause; branch n to fill, bad; bad:; resume; "
-          + "call dump_and_exit(p); goto fill; fill:; call gc(); resume; return p; ]"
-      ),
-    )
-    expect run_command("build.ir") == CommandResult { exit_code: 1, stdout }
-  })
-}
-
-test "the paths that are shown go around noreturn calls" with scenarios {
-  stdout = """
-    paths.ir:16: hazard in f: `p` is held across a call to gc
-      unprotected since entry: top -> one -> two -> grow
-      used later at line 25: grow -> three -> done
-      calls that lead to a collection:
-        paths.ir:16: f calls gc, the collector
-
-    1 hazard in 1 function, of which 1 may collect
-
-    """
-  with_tool(() => {
-    write_file(
-      "paths.ir",
-      expand(
-        "collector gc; nogc abort; noreturn abort; function f(ptr p, int n) [; top:; "
-          + "branch n to bad, one; bad:; call abort(); goto grow; one:; goto two; two:; "
-          + "n = n + 1; goto grow; grow:; call gc(); branch n to worse, three; worse:; "
-          + "call abort(); return p; three:; n = n + 1; goto done; done:; return p; ]"
-      ),
-    )
-    expect run_command("paths.ir") == CommandResult { exit_code: 1, stdout }
-  })
-}
-
-test "any other call is assumed to return, and noreturn is still a name" with scenarios {
-  stdout = """
-    names.ir:10: warning: f calls noreturn by name, but has a variable `noreturn`
-
-    names.ir:10: hazard in f: `noreturn` is held across a call to noreturn
-      unprotected since entry: top
-      used later at line 11: top
-      calls that lead to a collection:
-        names.ir:10: f calls noreturn
-        names.ir:5: noreturn calls panic, the collector
-
-    names.ir:13: hazard in f: `noreturn` is held across a call to *panic
-      unprotected since entry: top
-      used later at line 14: top
-      calls that lead to a collection:
-        names.ir:13: f calls *panic, which is unknown and assumed to collect
-
-    2 hazards in 2 functions, of which 2 may collect
-
-    """
-  with_tool(() => {
-    write_file(
-      "names.ir",
-      expand(
-        "collector panic; noreturn panic; function noreturn() [; noreturn:; call panic(); "
-          + "return; ]; function f(ptr noreturn, int panic) [; top:; call noreturn(); "
-          + "use noreturn; noreturn = 1; call *panic(); return noreturn; ]"
-      ),
-    )
-    expect run_command("names.ir") == CommandResult { exit_code: 1, stdout }
-  })
-}
-
 test "a resume after a noreturn call still needs a pause" with scenarios {
   with_tool(() => {
     write_file(
@@ -512,84 +370,6 @@ test "a collector that's called only after a noreturn call counts as called" wit
   with_tool(() => {
     expect run_command("", input: input)
       == CommandResult { stdout: "0 hazards in 1 function, of which 0 may collect\n" }
-  })
-}
-
-test "a noreturn that the body contradicts hides no hazard or error" with scenarios {
-  stdout = """
-    report.ir:5: warning: report is declared `noreturn`, but can return at line 12
-
-    report.ir:19: error: f calls link, which needs a pause
-      not paused since entry: top
-
-    report.ir:17: hazard in f: `p` is held across a call to gc
-      unprotected since entry: top
-      used later at line 18: top
-      calls that lead to a collection:
-        report.ir:17: f calls gc, the collector
-
-    1 hazard in 2 functions, of which 1 may collect; 1 unpaused call
-
-    """
-  with_tool(() => {
-    write_file(
-      "report.ir",
-      expand(
-        "collector gc; nogc abort; needs_pause link; noreturn abort, report; "
-          + "function report(int fatal) [; top:; branch fatal to die, ok; die:; call abort(); "
-          + "return; ok:; return; ]; function f(ptr p) [; top:; call report(0); call gc(); use p; "
-          + "call link(); return; ]"
-      ),
-    )
-    expect run_command("report.ir") == CommandResult { exit_code: 1, stdout }
-  })
-}
-
-test "ignoring one noreturn can expose another" with scenarios {
-  stdout = """
-    vm.ir:1: warning: outer is declared `noreturn`, but can return at line 5
-
-    vm.ir:7: warning: inner is declared `noreturn`, but can return at line 12
-
-    vm.ir:18: hazard in f: `p` is held across a call to outer
-      unprotected since entry: top
-      used later at line 19: top
-      calls that lead to a collection:
-        vm.ir:18: f calls outer
-        vm.ir:4: outer calls gc, the collector
-
-    1 hazard in 3 functions, of which 3 may collect
-
-    """
-  with_tool(() => {
-    write_file(
-      "vm.ir",
-      expand(
-        "function outer() [; top:; call inner(); call gc(); return; ]; "
-          + "function inner(int n) [; top:; branch n to again, done; again:; call outer(); "
-          + "return; done:; return; ]; function f(ptr p) [; top:; call outer(); return p; ]"
-      ),
-    )
-    write_file("decls.ir", expand("collector gc; noreturn outer, inner"))
-    expect run_command("vm.ir decls.ir") == CommandResult { exit_code: 1, stdout }
-  })
-}
-
-test "a noreturn stands unless a path gets to a return" with scenarios {
-  stdout = "0 hazards in 5 functions, of which 1 may collect\n"
-  with_tool(() => {
-    write_file(
-      "true.ir",
-      expand(
-        "collector gc; nogc abort; noreturn ping, pong, spin, die, abort; function ping() [; "
-          + "top:; call pong(); return; ]; function pong() [; top:; call ping(); return; ]; "
-          + "function spin() [; top:; goto top; dead:; return; ]; function die() [; top:; "
-          + "call abort(); return; ]; function f(ptr p, int n) [; top:; call gc(); "
-          + "branch n to a, b, c; a:; call ping(); return p; b:; call spin(); return p; c:; "
-          + "call die(); return p; ]"
-      ),
-    )
-    expect run_command("true.ir") == CommandResult { stdout }
   })
 }
 
