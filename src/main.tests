@@ -6,8 +6,8 @@ import ./model
 import ./random_exports { random_export }
 import ./sketches { expected_refusal, expected_warnings, random_sketches }
 
-const strings: [u8] = embed "../examples/strings.ir"
-const heap: [u8] = embed "../examples/heap.ir"
+pub const strings: [u8] = embed "../examples/strings.ir"
+pub const heap: [u8] = embed "../examples/heap.ir"
 
 fn with_tool(scene: fn()) {
   scenarios.run(main, autostart: false, () => {
@@ -101,15 +101,6 @@ test "the command's report and exit code agree with the model" (seed: u64) with 
     counts = model.expect_report(export, run.stdout)
     expect run.exit_code == (if counts.hazards + counts.errors > 0 { 1 } else { 0 })
       and run.stderr == ""
-  })
-}
-
-test "a warning doesn't change the exit code" with scenarios {
-  with_tool(() => {
-    write_file("wrong.ir", "nogc allocate")
-    warned = run_command("heap.ir wrong.ir")
-    expect warned.exit_code == 0 and warned.stdout.starts_with("heap.ir:4: warning: allocate is")
-    expect run_command("heap.ir wrong.ir strings.ir").exit_code == 1
   })
 }
 
@@ -308,40 +299,6 @@ test "a name can't be declared both nogc and needs_pause" with scenarios {
   })
 }
 
-test "a function's errors come between its warning and its hazards" with scenarios {
-  stdout = """
-    order.ir:4: warning: f is declared `nogc`, but its body may collect
-      calls that lead to a collection:
-        order.ir:6: f calls mark, which is unknown and assumed to collect
-
-    order.ir:6: error: f calls mark, which needs a pause
-      not paused since entry: top
-
-    order.ir:15: error: f calls mark, which needs a pause
-      not paused since line 12: on -> last
-
-    order.ir:6: hazard in f: `p` is held across a call to mark
-      unprotected since entry: top
-      used later at line 7: top
-      calls that lead to a collection:
-        order.ir:6: f calls mark, which is unknown and assumed to collect
-
-    1 hazard in 1 function, of which 1 may collect; 2 unpaused calls
-
-    """
-  with_tool(() => {
-    write_file(
-      "order.ir",
-      expand(
-        "collector gc; needs_pause mark; nogc f; function f(ptr p, int n) [; top:; "
-          + "call mark(); use p; pause; call gc(); branch n to on, last; on:; resume; goto last; "
-          + "last:; call mark(); return; ]"
-      ),
-    )
-    expect run_command("order.ir") == CommandResult { exit_code: 1, stdout }
-  })
-}
-
 test "a resume after a noreturn call still needs a pause" with scenarios {
   with_tool(() => {
     write_file(
@@ -370,120 +327,5 @@ test "a collector that's called only after a noreturn call counts as called" wit
   with_tool(() => {
     expect run_command("", input: input)
       == CommandResult { stdout: "0 hazards in 1 function, of which 0 may collect\n" }
-  })
-}
-
-test "a local that's used but never given an object gets a warning" with scenarios {
-  stdout = """
-    fill.ir:8: warning: f uses `q`, which is never given an object
-
-    fill.ir:7: warning: f uses `r`, which is never given an object
-
-    0 hazards in 2 functions, of which 1 may collect
-
-    """
-  with_tool(() => {
-    write_file(
-      "fill.ir",
-      expand(
-        "collector gc; nogc fill; function f() [; ptr q, r; top:; r = null; call fill(r); "
-          + "call fill(q); call gc(); use q, r; return; dead:; q = 1; return; ]; "
-          + "function fine(ptr given) [; ptr kept, idle, late; top:; kept = kept; "
-          + "call fill(kept, given); idle = null; unregister idle; return kept; dead:; "
-          + "return late; ]"
-      ),
-    )
-    expect run_command("fill.ir") == CommandResult { stdout }
-  })
-}
-
-test "a needs_pause name that's neither defined nor called gets a warning" with scenarios {
-  stdout = """
-    rules.ir:2: warning: lnik is declared `needs_pause`, but is neither defined nor called
-
-    rules.ir:2: warning: hook is declared `needs_pause`, but is neither defined nor called
-
-    list.ir:1: warning: alos is declared `needs_pause`, but is neither defined nor called
-
-    0 hazards in 2 functions, of which 1 may collect
-
-    """
-  with_tool(() => {
-    write_file(
-      "rules.ir",
-      expand("collector gc; needs_pause lnik, mark, hook; nogc never_mentioned"),
-    )
-    write_file(
-      "list.ir",
-      expand(
-        "needs_pause alos, lnik; function link(ptr a) [; top:; a.next = null; return; ]; "
-          + "function f(ptr a, int hook) [; top:; call link(a); call *hook(); call gc(); return; "
-          + "dead:; call mark(); return; ]"
-      ),
-    )
-    expect run_command("rules.ir list.ir") == CommandResult { stdout }
-  })
-}
-
-test "a call by name gets a warning if a variable has that name" with scenarios {
-  stdout = """
-    each.ir:6: warning: f calls cb by name, but has a variable `cb`
-
-    each.ir:13: warning: each calls visit by name, but has a variable `visit`
-
-    each.ir:14: warning: each calls visit by name, but has a variable `visit`
-
-    0 hazards in 2 functions, of which 1 may collect
-
-    """
-  with_tool(() => {
-    write_file(
-      "each.ir",
-      expand(
-        "collector gc; nogc visit, size; function f(ptr cb) [; top:; call gc(); call cb(); "
-          + "return; ]; function each(ptr list, int visit) [; top:; call size(list); int size; "
-          + "call visit(list); size = call visit(list); return list; dead:; call visit(list); "
-          + "return; ]"
-      ),
-    )
-    expect run_command("each.ir") == CommandResult { stdout }
-  })
-}
-
-test "warnings come in order, before the errors and hazards" with scenarios {
-  stdout = """
-    all.ir:12: warning: unlink is declared `needs_pause`, but is neither defined nor called
-
-    all.ir:4: warning: f is declared `nogc`, but its body may collect
-      calls that lead to a collection:
-        all.ir:7: f calls gc, the collector
-
-    all.ir:4: warning: f is declared `noreturn`, but can return at line 10
-
-    all.ir:10: warning: f uses `q`, which is never given an object
-
-    all.ir:9: warning: f calls log by name, but has a variable `log`
-
-    all.ir:8: error: f calls link, which needs a pause
-      not paused since entry: top
-
-    all.ir:7: hazard in f: `p` is held across a call to gc
-      unprotected since entry: top
-      used later at line 8: top
-      calls that lead to a collection:
-        all.ir:7: f calls gc, the collector
-
-    1 hazard in 1 function, of which 1 may collect; 1 unpaused call
-
-    """
-  with_tool(() => {
-    write_file(
-      "all.ir",
-      expand(
-        "collector gc; nogc f, log; noreturn f; function f(ptr p, int log) [; ptr q; top:; "
-          + "call gc(); call link(p); call log(); return q; ]; needs_pause link, unlink"
-      ),
-    )
-    expect run_command("all.ir") == CommandResult { exit_code: 1, stdout }
   })
 }
