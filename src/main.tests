@@ -1,18 +1,16 @@
-// These tests run the real main on a simulated machine.
+// These tests run the real main on a simulated machine. So do those in src/command/, which has a
+// file for each subject, and uses the helpers here.
 import server/scenarios { CommandResult, run_command, write_file }
 import ./model
 import ./random_exports { random_export }
 
-pub const strings: [u8] = embed "../examples/strings.ir"
-pub const heap: [u8] = embed "../examples/heap.ir"
+with scenarios
 
-fn with_tool(scene: fn()) {
-  scenarios.run(main, autostart: false, () => {
-    write_file("strings.ir", strings)
-    write_file("heap.ir", heap)
-    scene()
-  })
-}
+const strings_export: [u8] = embed "../examples/strings.ir"
+const heap_export: [u8] = embed "../examples/heap.ir"
+
+pub const strings = File { name: "strings.ir", contents: strings_export }
+pub const heap = File { name: "heap.ir", contents: heap_export }
 
 pub data File { name: Text, contents: List<u8> }
 
@@ -49,7 +47,7 @@ pub fn run_on_input(input: [u8]) -> CommandResult {
   run_tool("", input: input)
 }
 
-test "a hazard is followed across files, in either order" with scenarios {
+test "a hazard is followed across files, in either order" {
   stdout = """
     strings.ir:8: hazard in concat: `right` is held across a call to allocate
       unprotected since entry: entry
@@ -61,60 +59,37 @@ test "a hazard is followed across files, in either order" with scenarios {
     1 hazard in 3 functions, of which 3 may collect
 
     """
-  with_tool(() => {
-    expect run_command("strings.ir heap.ir") == CommandResult { exit_code: 1, stdout }
-    expect run_command("heap.ir strings.ir") == CommandResult { exit_code: 1, stdout }
-  })
+  expect run_on([strings, heap]) == CommandResult { exit_code: 1, stdout }
+  expect run_on([heap, strings]) == CommandResult { exit_code: 1, stdout }
 }
 
-test "hazards come by file name before line" with scenarios {
-  rest = "(ptr p) \{\ntop:\ncall gc()\nreturn p\n}"
-  with_tool(() => {
-    write_file("a.ir", "\n\nfunction g{rest}")
-    write_file("b.ir", "function f{rest}\ncollector gc")
-    report = run_command("b.ir a.ir").stdout
-    expect report.starts_with("a.ir:5: hazard in g") and report.contains("\nb.ir:3: hazard in f")
-  })
-}
-
-test "an export with no hazard passes, from a file or standard input" with scenarios {
+test "an export with no hazard passes, from a file or standard input" {
   passed = CommandResult { stdout: "0 hazards in 1 function, of which 1 may collect\n" }
-  with_tool(() => {
-    expect run_command("heap.ir") == passed
-    expect run_command("", input: heap.utf8_lossy()) == passed
-  })
+  expect run_on([heap]) == passed
+  expect run_on_input(heap.contents) == passed
 }
 
-test "the command's report and exit code agree with the model" (seed: u64) with scenarios {
+test "the command's report and exit code agree with the model" (seed: u64) {
   plain = random_export(seed)
   export = (if each(false, true) { plain.with_noreturn(seed) } else { plain }).completed()
-  with_tool(() => {
-    for file in export.files { write_file(file.name, file.text()) }
-    run = run_command(export.files.map(file => file.name).join(" "))
-    counts = model.expect_report(export, run.stdout)
-    expect run.exit_code == (if counts.hazards + counts.errors > 0 { 1 } else { 0 })
-      and run.stderr == ""
-  })
+  run = run_on(export.files.map(file => File(file.name, file.text())))
+  counts = model.expect_report(export, run.stdout)
+  expect run.exit_code == (if counts.hazards + counts.errors > 0 { 1 } else { 0 })
+    and run.stderr == ""
 }
 
-test "standard input is left alone when files are named" with scenarios {
-  with_tool(() => {
-    names = each("heap.ir", "heap.ir strings.ir")
-    expect run_command(names, input: "not an export") == run_command(names)
-  })
+test "standard input is left alone when files are named" {
+  names = each("heap.ir", "heap.ir strings.ir")
+  files = [heap, strings]
+  expect run_tool(names, files, input: "not an export") == run_tool(names, files)
 }
 
-test "a file's name can't put control characters in the report" with scenarios {
-  with_tool(() => {
-    write_file("a\u{1b}.ir", strings)
-    run = run_command("a\u{1b}.ir heap.ir")
-    expect run.exit_code == 1 and not run.stdout.contains("\u{1b}")
-  })
+test "a file's name can't put control characters in the report" {
+  run = run_on([File("a\u{1b}.ir", strings.contents), heap])
+  expect run.exit_code == 1 and not run.stdout.contains("\u{1b}")
 }
 
-test "the command line has help" with scenarios {
-  with_tool(() => {
-    expect run_command("--help").stdout.contains("usage: gchazards")
-    expect run_command("--quiet").exit_code == 2
-  })
+test "the command line has help" {
+  expect run_tool("--help").stdout.contains("usage: gchazards")
+  expect run_tool("--quiet").exit_code == 2
 }

@@ -11,12 +11,11 @@ fn refusal(message: Str) -> CommandResult {
 }
 
 test "input that can't be checked never passes" {
-  file = File("heap.ir", heap)
-  expect run_tool("heap.ir gone.ir", [file]) == refusal("\"gone.ir\": no such file or folder")
+  expect run_tool("heap.ir gone.ir", [heap]) == refusal("\"gone.ir\": no such file or folder")
   expect run_on_input("") == refusal("the input defines no function")
   expect run_on_input("nogc f\n") == refusal("the input defines no function")
   expect run_on_input("\nreturn") == refusal("<stdin>:2: this line belongs inside a function")
-  expect run_on([file, file]) == refusal("heap.ir:4: `allocate` is already defined at heap.ir:4")
+  expect run_on([heap, heap]) == refusal("heap.ir:4: `allocate` is already defined at heap.ir:4")
 }
 
 test "input is refused just when it's wrong or incomplete" (seed: u64) {
@@ -36,16 +35,15 @@ test "input is refused just when it's wrong or incomplete" (seed: u64) {
 // Mistakes in a file
 
 test "a file whose lines end with CR alone isn't taken for one long comment" {
-  expect run_on([File("old.ir", strings.replace("\n", "\r")), File("heap.ir", heap)])
+  expect run_on([File("old.ir", strings.contents.replace("\n", "\r")), heap])
     == refusal("old.ir:1: a line has to end with LF or CR LF, at column 90")
 }
 
 test "only a comment may have bytes that aren't UTF-8" {
   comment = File("comment.ir", concat(["# caf", [0xe9]]))
   name = File("name.ir", concat(["nogc caf", [0xe9]]))
-  expect run_on([File("heap.ir", heap), comment]).exit_code == 0
-  expect run_on([File("heap.ir", heap), name])
-    == refusal("name.ir:1: expected the end of the line, at column 9")
+  expect run_on([heap, comment]).exit_code == 0
+  expect run_on([heap, name]) == refusal("name.ir:1: expected the end of the line, at column 9")
 }
 
 test "a name can't be declared both nogc and needs_pause" {
@@ -163,7 +161,7 @@ test "a collector that's misspelled or undeclared doesn't hide a hazard" {
 }
 
 test "input with no collector is refused even if it has a hazard" {
-  expect run_on([File("strings.ir", strings)]) == refusal("the input declares no collector")
+  expect run_on([strings]) == refusal("the input declares no collector")
 }
 
 test "a variable doesn't stand for the collector of that name" {
@@ -189,9 +187,9 @@ test "the first missing collector that was read is given, at its first declarati
     `
   z = File("z.ir", declarations)
   a = File("a.ir", "collector old, young")
-  expect run_on([z, File("heap.ir", heap), a])
+  expect run_on([z, heap, a])
     == refusal("z.ir:2: the collector `young` is neither defined nor called")
-  expect run_on([a, File("heap.ir", heap), z])
+  expect run_on([a, heap, z])
     == refusal("a.ir:1: the collector `old` is neither defined nor called")
 }
 

@@ -5,10 +5,10 @@ import ../main { File, heap, run_on, strings }
 with scenarios
 
 test "a warning doesn't change the exit code" {
-  files = [File("heap.ir", heap), File("wrong.ir", "nogc allocate")]
-  warned = run_on(files)
+  wrong = File("wrong.ir", "nogc allocate")
+  warned = run_on([heap, wrong])
   expect warned.exit_code == 0 and warned.stdout.starts_with("heap.ir:4: warning: allocate is")
-  expect run_on(files + [File("strings.ir", strings)]).exit_code == 1
+  expect run_on([heap, wrong, strings]).exit_code == 1
 }
 
 test "a needs_pause name that's neither defined nor called gets a warning" {
