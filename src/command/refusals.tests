@@ -46,6 +46,19 @@ test "only a comment may have bytes that aren't UTF-8" {
   expect run_on([heap, name]) == refusal("name.ir:1: expected the end of the line, at column 9")
 }
 
+test "null can't name a field" {
+  field = `
+    collector gc
+    function f(ptr vm, int n) {
+    top:
+      n = vm.null  # line 4
+      call gc()
+      return
+    }
+    `
+  expect run_on([File("field.ir", field)]) == refusal("field.ir:4: expected a name, at column 10")
+}
+
 test "a name can't be declared both nogc and needs_pause" {
   clash = `
     collector gc
@@ -59,6 +72,23 @@ test "a name can't be declared both nogc and needs_pause" {
     `
   expect run_on([File("clash.ir", clash)])
     == refusal("clash.ir:3: `link` is declared both `nogc` and `needs_pause`")
+}
+
+test "a clash of declarations is given at the later one, even in another file" {
+  a = `
+    needs_pause gc
+    function f() {
+    top:
+      call gc()
+      return
+    }
+    `
+  b = `
+    noreturn gc
+    collector gc  # line 2
+    `
+  expect run_on([File("a.ir", a), File("b.ir", b)])
+    == refusal("b.ir:2: `gc` is declared both `collector` and `needs_pause`")
 }
 
 test "a function can't resume its caller's pause" {
