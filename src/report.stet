@@ -1,10 +1,11 @@
 // Checks every function of a program, and words what it finds.
+import ./chains { Chains, Link }
 import ./collection { Collection, leads_to_collection }
 import ./completeness
 import ./hazard_rules as rules
 import ./hazards { Checker, Hazards }
-import ./pause_rules { calls_unpaused, has_its_pauses, lacks_pause, runs_unpaused }
-import ./pauses { Pauses, calls_lacking_pause, search_unpaused }
+import ./pause_rules { has_its_pauses, lacks_pause, runs_unpaused }
+import ./pauses { Pauses, calls_lacking_pause }
 import ./program { Body, Function, Program }
 import ./search { Route }
 import ./slips
@@ -49,7 +50,7 @@ pub fn write_report<E>(program: Program, write: fn(Str) fails E) -> Counts {
 
   put(describe_missing_names(program), write)
   collection = Collection.of(program)
-  chains = Chains { program, collection, call_lines: first_call_lines(program) }
+  chains = Chains.new(program, collection)
   defined = defined_in_order(program)
   var hazard_count: Size = 0, error_count: Size = 0
   prove collection.may_collect == rules.collecting(program)
@@ -85,7 +86,7 @@ pub fn write_report<E>(program: Program, write: fn(Str) fails E) -> Counts {
     }
 
     if collection.may_collect[id] and program.functions[id].declared == :nogc {
-      put(chains.describe_wrong_declaration(id), write)
+      put(describe_wrong_declaration(chains, id), write)
     }
 
     put(describe_slips_in(program, program.functions[id]), write)
@@ -205,7 +206,7 @@ fn write_hazard<E>(
     is_written(chains.program, id, found.pointer, call) and put never failed
   }
 
-  put(describe_hazard(chains, chains.program.functions[id], checker, found, call), write)
+  put(describe_hazard(chains, id, checker, found, call), write)
 }
 
 // A claim can't name the calls of `write`, so it names this function's.
@@ -313,21 +314,17 @@ fn describe_slips_in(program: Program, function: Function) -> Text {
 
 fn warning(file: Str, line: Int, message: Str) -> Text { "{file}:{line}: warning: {message}\n\n" }
 
-fn describe_hazard(
-  chains: Chains,
-  function: Function,
-  checker: Checker,
-  found: Hazards,
-  call: Size,
-) -> Text {
+fn describe_hazard(chains: Chains, id: Size, checker: Checker, found: Hazards, call: Size) -> Text {
   proved require found.calls.has(call)
   proved require checker.body == found.body and runs_unpaused(found.body, call)
 
+  function = chains.program.functions[id]
   body = found.body
   step = body.steps[call]
   :call(callee, _) = step.action else panic("a hazard is at a call")
   pointer = body.pointers[found.pointer]
   held = "`{pointer}` is held across a call to {chains.program.functions[callee].name}"
+  links = [Link { caller: id, line: step.line, callee }] + chains.links_from(callee)
   to_use = found.route_to_use(call)
   var exposure = "unprotected {describe_since(body, found.unprotected_route(call))}"
   if checker.unpaused_route(call) is some(route) {
@@ -338,7 +335,8 @@ fn describe_hazard(
     {body.file}:{step.line}: hazard in {function.name}: {held}
       {exposure}
       used later at line {body.steps[to_use.last].line}: {describe_route(body, to_use)}
-    {chains.describe(function, step.line, callee)}
+    {describe_chain(chains.program, links)}
+
 
     """
 }
@@ -372,79 +370,29 @@ fn describe_route(body: Body, route: Route) -> Text {
   labels.join(" -> ")
 }
 
-// What it takes to show the calls that lead to a collection.
-type Chains { program: read Program, collection: read Collection, call_lines: Map<(Int, Int), Int> }
-
-// For each caller and callee, the line of the first such call that can run and isn't paused.
-fn first_call_lines(program: Program) -> Map<(Int, Int), Int> {
-  claim every (caller, callee), line in result {
-    0 <= caller < program.functions.size and is_first_call(program.functions[caller], callee, line)
-  }
-
-  var lines = Map<(Int, Int), Int>()
-  for caller, function in program.functions {
-    if function.declared == :needs_pause { continue }
-    body = function.body else continue
-    unpaused = search_unpaused(body)
-    for at, step in body.steps {
-      invariant every earlier in 0..at {
-        if body.steps[earlier].action is :call(callee, _)
-            and calls_unpaused(function, earlier, callee) {
-          lines.has((caller, callee))
-        }
-      }
-
-      if unpaused.has(at) and step.action is :call(callee, _) and not lines.has((caller, callee)) {
-        lines[(caller, callee)] = step.line
-      }
-    }
-  }
-
-  lines
-}
-
-spec fn is_first_call(caller: Function, callee: Int, line: Int) -> Bool {
-  caller.body is some(body) and any at, step in body.steps {
-    step.line == line
-      and calls_unpaused(caller, at, callee)
-      and every earlier in 0..at { not calls_unpaused(caller, earlier, callee) }
-  }
-}
-
-// Lists a call of a function that may collect, and the calls that lead on from there.
-fn Chains.describe(self, caller: Function, line: Int, callee: Size) -> Text {
-  require callee < @collection.may_collect.size and @collection.may_collect[callee]
-
-  chain = @collection.chain_from(callee)
-  var text = "  calls that lead to a collection:\n"
-  text.add(describe_call(caller, line, @program.functions[callee]))
-  for i in 1..chain.size {
-    next_line = @call_lines[(chain[i - 1], chain[i])]
-    text.add("\n")
-    text.add(
-      describe_call(@program.functions[chain[i - 1]], next_line, @program.functions[chain[i]])
-    )
-  }
-
-  is_collector = @program.functions[chain[chain.size - 1]].declared == :collector
-  ending = if is_collector { "the collector" } else { "which is unknown and assumed to collect" }
-  "{text}, {ending}\n"
-}
-
-fn Chains.describe_wrong_declaration(self, id: Size) -> Text {
-  require id < @collection.may_collect.size and @collection.may_collect[id]
-
-  function = @program.functions[id]
+fn describe_wrong_declaration(chains: Chains, id: Size) -> Text {
+  function = chains.program.functions[id]
   body = body_of(function)
-  callee = @collection.chain_from(id)[1]
   problem = "{function.name} is declared `nogc`, but its body may collect"
   """
     {body.file}:{body.steps[0].line}: warning: {problem}
-    {@describe(function, @call_lines[(id, callee)], callee)}
+    {describe_chain(chains.program, chains.links_from(id))}
+
 
     """
 }
 
-fn describe_call(caller: Function, line: Int, callee: Function) -> Text {
-  "    {body_of(caller).file}:{line}: {caller.name} calls {callee.name}"
+// Takes a line for each call, and leaves the last one open.
+fn describe_chain(program: Program, links: [Link]) -> Text {
+  var text = "  calls that lead to a collection:"
+  for link in links {
+    (caller, callee) = (program.functions[link.caller], program.functions[link.callee])
+    text.add("\n    {body_of(caller).file}:{link.line}: {caller.name} calls {callee.name}")
+  }
+
+  is_collector = program.functions[links[links.size - 1].callee].declared == :collector
+  text.add(
+    if is_collector { ", the collector" } else { ", which is unknown and assumed to collect" }
+  )
+  text
 }
