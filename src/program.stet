@@ -26,6 +26,10 @@ pub fn Function.first_declaration(self) -> read Place {
   @declared_at else panic("the loader keeps the place of each declaration")
 }
 
+pub fn Function.defined_body(self) -> read Body {
+  @body else panic("only a defined function is checked, or makes calls")
+}
+
 // A message that names two of these gives them in this order.
 pub type Declaration = collector | nogc | needs_pause
 

@@ -8,7 +8,7 @@ import ./pause_rules { has_its_pauses, lacks_pause, runs_unpaused }
 import ./pauses { Pauses, calls_lacking_pause }
 import ./program { Body, Function, Program }
 import ./search { Route }
-import ./slips
+import ./slips { Slip }
 
 // An error is a call that needs a pause and isn't paused.
 pub data Counts { hazards: Size = 0, errors: Size = 0 }
@@ -48,7 +48,7 @@ pub fn write_report<E>(program: Program, write: fn(Str) fails E) -> Counts {
   claim if succeeds { result.errors == write_error.calls.size }
   claim if succeeds { (result.errors == 0) == has_its_pauses(program) }
 
-  put(describe_missing_names(program), write)
+  write_missing_names(program, write)
   collection = Collection.of(program)
   chains = Chains.new(program, collection)
   defined = defined_in_order(program)
@@ -85,11 +85,7 @@ pub fn write_report<E>(program: Program, write: fn(Str) fails E) -> Counts {
       rules.hazard_means_collection(program, id, pointer, call)
     }
 
-    if collection.may_collect[id] and program.functions[id].declared == :nogc {
-      put(describe_wrong_declaration(chains, id), write)
-    }
-
-    put(describe_slips_in(program, program.functions[id]), write)
+    write_slips_in(chains, id, write)
     error_count += write_errors_in(program, id, write)
     if collection.may_collect[id] { hazard_count += write_hazards_in(chains, id, write) }
   }
@@ -97,6 +93,22 @@ pub fn write_report<E>(program: Program, write: fn(Str) fails E) -> Counts {
   counts = Counts { hazards: hazard_count, errors: error_count }
   put(summary(counts, defined.size, defined.count(id => collection.may_collect[id])), write)
   counts
+}
+
+fn write_missing_names<E>(program: Program, write: fn(Str) fails E) {
+  claim if succeeds { put never failed }
+
+  for id in completeness.find_missing(program, :needs_pause) {
+    put(describe_missing_name(program.functions[id]), write)
+  }
+}
+
+fn write_slips_in<E>(chains: Chains, id: Size, write: fn(Str) fails E) {
+  claim if succeeds { put never failed }
+
+  for slip in slips.find_in(chains.program, id, chains.collection.may_collect[id]) {
+    put(describe_slip(chains, id, slip), write)
+  }
 }
 
 // Returns the number of errors.
@@ -119,7 +131,7 @@ fn write_errors_in<E>(program: Program, id: Size, write: fn(Str) fails E) -> Siz
 
   calls = calls_lacking_pause(program, id)
   if calls.is_empty() { return 0 }
-  pauses = Pauses.of(body_of(program.functions[id]))
+  pauses = Pauses.of(program.functions[id].defined_body())
   for done, call in calls {
     invariant done == write_error.calls.size and put never failed
 
@@ -160,7 +172,7 @@ fn write_hazards_in<E>(chains: Chains, id: Size, write: fn(Str) fails E) -> Size
       == every pointer: Size, call: Size { not rules.has_hazard(chains.program, id, pointer, call) }
   }
 
-  body = body_of(chains.program.functions[id])
+  body = chains.program.functions[id].defined_body()
   checker = Checker.new(body)
   var hazard_count: Size = 0
   for pointer in 0..body.pointers.size {
@@ -263,56 +275,47 @@ fn defined_in_order(program: Program) -> List<Size> {
   }
 
   ids.sort_by(id => {
-    body = body_of(program.functions[id])
+    body = program.functions[id].defined_body()
     (body.file[..], body.steps[0].line)
   })
 
   ids
 }
 
-fn body_of(function: Function) -> read Body {
-  function.body else panic("only a defined function is checked, or makes calls")
+// Warns of a `needs_pause` name that the export lacks, as when it's misspelled.
+fn describe_missing_name(function: Function) -> Text {
+  place = function.first_declaration()
+  problem = "is declared `needs_pause`, but is neither defined nor called"
+  warning(place.file, place.line, function, problem)
 }
 
-// Warns of each `needs_pause` name that the export lacks, as when it's misspelled.
-fn describe_missing_names(program: Program) -> Text {
-  var text = ""
-  for id in completeness.find_missing(program, :needs_pause) {
-    function = program.functions[id]
-    place = function.first_declaration()
-    problem = "is declared `needs_pause`, but is neither defined nor called"
-    text.add(warning(place.file, place.line, "{function.name} {problem}"))
+fn describe_slip(chains: Chains, id: Size, slip: Slip) -> Text {
+  function = chains.program.functions[id]
+  body = function.defined_body()
+  (line, problem) = match slip {
+    :wrong_nogc => {
+      chain = describe_chain(chains.program, chains.links_from(id))
+      (body.steps[0].line, "is declared `nogc`, but its body may collect\n{chain}")
+    }
+    :wrong_noreturn(at) => {
+      (body.steps[0].line, "is declared `noreturn`, but can return at line {body.steps[at].line}")
+    }
+    :unfilled_pointer(pointer, at) => {
+      (body.steps[at].line, "uses `{body.pointers[pointer]}`, which is never given an object")
+    }
+    :callee_named_like_variable(at) => {
+      :call(callee, _) = body.steps[at].action else panic("only a call has a callee")
+      name = chains.program.functions[callee].name
+      (body.steps[at].line, "calls {name} by name, but has a variable `{name}`")
+    }
   }
 
-  text
+  warning(body.file, line, function, problem)
 }
 
-// The function's warnings, other than the one about `nogc`. Most functions have none.
-fn describe_slips_in(program: Program, function: Function) -> Text {
-  body = body_of(function)
-  var text = ""
-  if program.never_return.has(function.name) and slips.first_return(body) is some(at) {
-    problem = "is declared `noreturn`, but can return at line {body.steps[at].line}"
-    text.add(warning(body.file, body.steps[0].line, "{function.name} {problem}"))
-  }
-
-  for pointer, use in slips.first_unfilled_uses(body) {
-    at = use else continue
-    problem = "uses `{body.pointers[pointer]}`, which is never given an object"
-    text.add(warning(body.file, body.steps[at].line, "{function.name} {problem}"))
-  }
-
-  for at in slips.calls_named_like_variables(body) {
-    :call(callee, _) = body.steps[at].action else panic("only a call has a callee")
-    name = program.functions[callee].name
-    problem = "calls {name} by name, but has a variable `{name}`"
-    text.add(warning(body.file, body.steps[at].line, "{function.name} {problem}"))
-  }
-
-  text
+fn warning(file: Str, line: Int, function: Function, problem: Str) -> Text {
+  "{file}:{line}: warning: {function.name} {problem}\n\n"
 }
-
-fn warning(file: Str, line: Int, message: Str) -> Text { "{file}:{line}: warning: {message}\n\n" }
 
 fn describe_hazard(chains: Chains, id: Size, checker: Checker, found: Hazards, call: Size) -> Text {
   proved require found.calls.has(call)
@@ -370,24 +373,12 @@ fn describe_route(body: Body, route: Route) -> Text {
   labels.join(" -> ")
 }
 
-fn describe_wrong_declaration(chains: Chains, id: Size) -> Text {
-  function = chains.program.functions[id]
-  body = body_of(function)
-  problem = "{function.name} is declared `nogc`, but its body may collect"
-  """
-    {body.file}:{body.steps[0].line}: warning: {problem}
-    {describe_chain(chains.program, chains.links_from(id))}
-
-
-    """
-}
-
 // Takes a line for each call, and leaves the last one open.
 fn describe_chain(program: Program, links: [Link]) -> Text {
   var text = "  calls that lead to a collection:"
   for link in links {
     (caller, callee) = (program.functions[link.caller], program.functions[link.callee])
-    text.add("\n    {body_of(caller).file}:{link.line}: {caller.name} calls {callee.name}")
+    text.add("\n    {caller.defined_body().file}:{link.line}: {caller.name} calls {callee.name}")
   }
 
   is_collector = program.functions[links[links.size - 1].callee].declared == :collector

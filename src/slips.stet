@@ -1,10 +1,35 @@
 // Finds the likely slips in an export, each of which could hide a hazard and gets a warning.
 import ./hazard_rules { overwrites }
-import ./program { Body }
+import ./program { Body, Program }
 import ./search { Tree }
 
+// A slip in one function. It gives steps and pointers by their positions in the body.
+pub type Slip =
+  | wrong_nogc
+  | wrong_noreturn(first_return: Size)
+  | unfilled_pointer(pointer: Size, first_use: Size)
+  | callee_named_like_variable(call: Size)
+
+// A defined function's slips, in the order that they're reported. Most functions have none.
+pub fn find_in(program: Program, id: Size, may_collect: Bool) -> List<Slip> {
+  function = program.functions[id]
+  body = function.defined_body()
+  var slips = List<Slip>()
+  if function.declared == :nogc and may_collect { slips.push(:wrong_nogc) }
+  if program.never_return.has(function.name) and first_return(body) is some(at) {
+    slips.push(:wrong_noreturn(at))
+  }
+
+  for pointer, use in first_unfilled_uses(body) {
+    if use is some(at) { slips.push(:unfilled_pointer(pointer, at)) }
+  }
+
+  for at in calls_named_like_variables(body) { slips.push(:callee_named_like_variable(at)) }
+  slips
+}
+
 // The first `return` that can run.
-pub fn first_return(body: Body) -> Size? {
+fn first_return(body: Body) -> Size? {
   claim if result is some(at) { body.is_return(at) and body.can_run(at) }
   claim every at in 0..(result else body.steps.size) {
     not (body.is_return(at) and body.can_run(at))
@@ -20,7 +45,7 @@ pub fn first_return(body: Body) -> Size? {
 
 // For each pointer, the first step that uses it, if it's never given an object. A parameter is
 // given one by the steps that stand for the caller.
-pub fn first_unfilled_uses(body: Body) -> List<Size?> {
+fn first_unfilled_uses(body: Body) -> List<Size?> {
   claim result.size == body.pointers.size
   claim every pointer, use in result {
     if is_filled(body, pointer, body.steps.size) {
@@ -51,7 +76,7 @@ pub fn first_unfilled_uses(body: Body) -> List<Size?> {
 }
 
 // The calls by name that can run, and whose callee has the name of a variable, in order.
-pub fn calls_named_like_variables(body: Body) -> List<Size> {
+fn calls_named_like_variables(body: Body) -> List<Size> {
   claim every at in result { at < body.steps.size }
   claim every at, step in body.steps {
     result.has(at) == (step.callee_is_variable and body.can_run(at))
