@@ -13,7 +13,8 @@ import ./moved_pointers
 import ./pause_rules { has_its_pauses }
 import ./program { Program }
 import ./real_runs { ends_paths_safely }
-import ./report { Counts }
+import ./report
+import ./wording { Counts }
 
 // Finds unprotected pointers that are used after a call that may collect, and calls that need a
 // pause and have none. Reads the files as one program, or standard input if there are none. Exits

@@ -2,7 +2,8 @@
 // The proofs begin with a loaded program and end before the wording, and this covers both ends.
 import ./loader { Loader }
 import ./random_exports { Definition, Export, Row, random_export }
-import ./report { Counts }
+import ./report
+import ./wording { Counts }
 
 // Every (row, is registered, holds an object) that a run can arrive at.
 fn Definition.states(self, pointer: Str) -> List<(Int, Bool, Bool)> {

@@ -1,17 +1,14 @@
-// Checks every function of a program, and words what it finds.
-import ./chains { Chains, Link }
+// Checks every function of a program, and writes what it finds in the report's order.
+import ./chains { Chains }
 import ./collection { Collection, leads_to_collection }
 import ./completeness
 import ./hazard_rules as rules
 import ./hazards { Checker, Hazards }
 import ./pause_rules { has_its_pauses, lacks_pause, runs_unpaused }
 import ./pauses { Pauses, calls_lacking_pause }
-import ./program { Body, Function, Program }
-import ./search { Route }
-import ./slips { Slip }
-
-// An error is a call that needs a pause and isn't paused.
-pub data Counts { hazards: Size = 0, errors: Size = 0 }
+import ./program { Program }
+import ./slips
+import ./wording { Counts }
 
 // Passes the report to `write` a piece at a time.
 pub fn write_report<E>(program: Program, write: fn(Str) fails E) -> Counts {
@@ -91,7 +88,8 @@ pub fn write_report<E>(program: Program, write: fn(Str) fails E) -> Counts {
   }
 
   counts = Counts { hazards: hazard_count, errors: error_count }
-  put(summary(counts, defined.size, defined.count(id => collection.may_collect[id])), write)
+  collecting_count = defined.count(id => collection.may_collect[id])
+  put(wording.summary(counts, defined.size, collecting_count), write)
   counts
 }
 
@@ -99,7 +97,7 @@ fn write_missing_names<E>(program: Program, write: fn(Str) fails E) {
   claim if succeeds { put never failed }
 
   for id in completeness.find_missing(program, :needs_pause) {
-    put(describe_missing_name(program.functions[id]), write)
+    put(wording.describe_missing_name(program.functions[id]), write)
   }
 }
 
@@ -107,7 +105,7 @@ fn write_slips_in<E>(chains: Chains, id: Size, write: fn(Str) fails E) {
   claim if succeeds { put never failed }
 
   for slip in slips.find_in(chains.program, id, chains.collection.may_collect[id]) {
-    put(describe_slip(chains, id, slip), write)
+    put(wording.describe_slip(chains, id, slip), write)
   }
 }
 
@@ -146,7 +144,7 @@ fn write_error<E>(program: Program, id: Size, pauses: Pauses, call: Size, write:
   proved require program.functions[id].body is some(body) and body == pauses.body
   claim if succeeds { is_error_written(program, id, call) and put never failed }
 
-  put(describe_error(program, program.functions[id], pauses, call), write)
+  put(wording.describe_error(program, program.functions[id], pauses, call), write)
 }
 
 // Returns the number of hazards.
@@ -218,7 +216,7 @@ fn write_hazard<E>(
     is_written(chains.program, id, found.pointer, call) and put never failed
   }
 
-  put(describe_hazard(chains, id, checker, found, call), write)
+  put(wording.describe_hazard(chains, id, checker, found, call), write)
 }
 
 // A claim can't name the calls of `write`, so it names this function's.
@@ -251,14 +249,6 @@ spec fn announces_error(text: [u8], program: Program, id: Int, call: Int) -> Boo
     and text.starts_with("{body.file}:{step.line}: error: {function.name} calls {callee.name},")
 }
 
-fn summary(counts: Counts, function_count: Int, collecting_count: Int) -> Text {
-  hazards = counts.hazards.with_noun("hazard", "hazards")
-  functions = function_count.with_noun("function", "functions")
-  text = "{hazards} in {functions}, of which {collecting_count.with_commas()} may collect"
-  if counts.errors == 0 { return "{text}\n" }
-  "{text}; {counts.errors.with_noun("unpaused call", "unpaused calls")}\n"
-}
-
 fn defined_in_order(program: Program) -> List<Size> {
   claim every id in result { id < program.functions.size }
   claim every id, function in program.functions { result.has(id) == (function.body is not none) }
@@ -280,110 +270,4 @@ fn defined_in_order(program: Program) -> List<Size> {
   })
 
   ids
-}
-
-// Warns of a `needs_pause` name that the export lacks, as when it's misspelled.
-fn describe_missing_name(function: Function) -> Text {
-  place = function.first_declaration()
-  problem = "is declared `needs_pause`, but is neither defined nor called"
-  warning(place.file, place.line, function, problem)
-}
-
-fn describe_slip(chains: Chains, id: Size, slip: Slip) -> Text {
-  function = chains.program.functions[id]
-  body = function.defined_body()
-  (line, problem) = match slip {
-    :wrong_nogc => {
-      chain = describe_chain(chains.program, chains.links_from(id))
-      (body.steps[0].line, "is declared `nogc`, but its body may collect\n{chain}")
-    }
-    :wrong_noreturn(at) => {
-      (body.steps[0].line, "is declared `noreturn`, but can return at line {body.steps[at].line}")
-    }
-    :unfilled_pointer(pointer, at) => {
-      (body.steps[at].line, "uses `{body.pointers[pointer]}`, which is never given an object")
-    }
-    :callee_named_like_variable(at) => {
-      :call(callee, _) = body.steps[at].action else panic("only a call has a callee")
-      name = chains.program.functions[callee].name
-      (body.steps[at].line, "calls {name} by name, but has a variable `{name}`")
-    }
-  }
-
-  warning(body.file, line, function, problem)
-}
-
-fn warning(file: Str, line: Int, function: Function, problem: Str) -> Text {
-  "{file}:{line}: warning: {function.name} {problem}\n\n"
-}
-
-fn describe_hazard(chains: Chains, id: Size, checker: Checker, found: Hazards, call: Size) -> Text {
-  proved require found.calls.has(call)
-  proved require checker.body == found.body and runs_unpaused(found.body, call)
-
-  function = chains.program.functions[id]
-  body = found.body
-  step = body.steps[call]
-  :call(callee, _) = step.action else panic("a hazard is at a call")
-  pointer = body.pointers[found.pointer]
-  held = "`{pointer}` is held across a call to {chains.program.functions[callee].name}"
-  links = [Link { caller: id, line: step.line, callee }] + chains.links_from(callee)
-  to_use = found.route_to_use(call)
-  var exposure = "unprotected {describe_since(body, found.unprotected_route(call))}"
-  if checker.unpaused_route(call) is some(route) {
-    exposure.add("\n  not paused {describe_since(body, route)}")
-  }
-
-  """
-    {body.file}:{step.line}: hazard in {function.name}: {held}
-      {exposure}
-      used later at line {body.steps[to_use.last].line}: {describe_route(body, to_use)}
-    {describe_chain(chains.program, links)}
-
-
-    """
-}
-
-fn describe_error(program: Program, function: Function, pauses: Pauses, call: Size) -> Text {
-  proved require call < pauses.body.steps.size and runs_unpaused(pauses.body, call)
-
-  body = pauses.body
-  step = body.steps[call]
-  :call(callee, _) = step.action else panic("an error is at a call")
-  name = program.functions[callee].name
-  """
-    {body.file}:{step.line}: error: {function.name} calls {name}, which needs a pause
-      not paused {describe_since(body, pauses.unpaused_route(call))}
-
-
-    """
-}
-
-fn describe_since(body: Body, route: Route) -> Text {
-  since = if route.first == 0 { "entry" } else { "line {body.steps[route.first].line}" }
-  "since {since}: {describe_route(body, route)}"
-}
-
-// Names each block that the route goes through. It leaves all but the last by a jump, and may end
-// at the last one's jump too.
-fn describe_route(body: Body, route: Route) -> Text {
-  var labels = route.landmarks.map(jump => body.labels[body.steps[jump].block][..])
-  last = body.steps[route.last]
-  if last.action is not :jump { labels.push(body.labels[last.block]) }
-  labels.join(" -> ")
-}
-
-// Takes a line for each call, and leaves the last one open.
-fn describe_chain(program: Program, links: [Link]) -> Text {
-  var text = "  calls that lead to a collection:"
-  for link in links {
-    (caller, callee) = (program.functions[link.caller], program.functions[link.callee])
-    text.add("\n    {caller.defined_body().file}:{link.line}: {caller.name} calls {callee.name}")
-  }
-
-  is_collector = program.functions[links[links.size - 1].callee].declared == :collector
-  text.add(
-    if is_collector { ", the collector" } else { ", which is unknown and assumed to collect" }
-  )
-  text
 }
