@@ -10,13 +10,17 @@ import ./program { Program }
 import ./slips
 import ./wording { Counts }
 
+part proofs/report
+
 // Passes the report to `write` a piece at a time.
 pub fn write_report<E>(program: Program, write: fn(Str) fails E) -> Counts {
   // Every hazard is written, of every pointer in every function.
   claim if succeeds {
     every id in 0..program.functions.size {
       every pointer: Size, call: Size {
-        if rules.has_hazard(program, id, pointer, call) { is_written(program, id, pointer, call) }
+        if rules.has_hazard(program, id, pointer, call) {
+          is_hazard_written(program, id, pointer, call)
+        }
       }
     }
   }
@@ -60,7 +64,7 @@ pub fn write_report<E>(program: Program, write: fn(Str) fails E) -> Counts {
     invariant every i in 0..done {
       every pointer: Size, call: Size {
         if rules.has_hazard(program, defined[i], pointer, call) {
-          is_written(program, defined[i], pointer, call)
+          is_hazard_written(program, defined[i], pointer, call)
         }
       }
     }
@@ -155,7 +159,7 @@ fn write_hazards_in<E>(chains: Chains, id: Size, write: fn(Str) fails E) -> Size
   claim if succeeds {
     every pointer: Size, call: Size {
       if rules.has_hazard(chains.program, id, pointer, call) {
-        is_written(chains.program, id, pointer, call)
+        is_hazard_written(chains.program, id, pointer, call)
       }
     }
   }
@@ -181,7 +185,7 @@ fn write_hazards_in<E>(chains: Chains, id: Size, write: fn(Str) fails E) -> Size
 
     invariant every earlier: Size, call: Size {
       if earlier < pointer and rules.has_hazard(chains.program, id, earlier, call) {
-        is_written(chains.program, id, earlier, call)
+        is_hazard_written(chains.program, id, earlier, call)
       }
     }
 
@@ -189,7 +193,9 @@ fn write_hazards_in<E>(chains: Chains, id: Size, write: fn(Str) fails E) -> Size
     for done, call in found.calls {
       invariant hazard_count == write_hazard.calls.size and put never failed
 
-      invariant every i in 0..done { is_written(chains.program, id, pointer, found.calls[i]) }
+      invariant every i in 0..done {
+        is_hazard_written(chains.program, id, pointer, found.calls[i])
+      }
 
       write_hazard(chains, id, checker, found, call, write)
       hazard_count += 1
@@ -213,7 +219,7 @@ fn write_hazard<E>(
     and chains.program.functions[id].body is some(body)
     and body == found.body
   claim if succeeds {
-    is_written(chains.program, id, found.pointer, call) and put never failed
+    is_hazard_written(chains.program, id, found.pointer, call) and put never failed
   }
 
   put(wording.describe_hazard(chains, id, checker, found, call), write)
@@ -221,33 +227,6 @@ fn write_hazard<E>(
 
 // A claim can't name the calls of `write`, so it names this function's.
 fn put<E>(piece: Str, write: fn(Str) fails E) { write(piece) }
-
-// Whether some piece of the report began by naming this hazard's file, line, function and pointer.
-spec fn is_written(program: Program, id: Int, pointer: Size, call: Int) -> Bool {
-  any put(piece) returned _ { announces(piece, program, id, pointer, call) }
-}
-
-spec fn announces(text: [u8], program: Program, id: Int, pointer: Size, call: Int) -> Bool {
-  program.functions.get(id) is some(function)
-    and function.body is some(body)
-    and body.steps.get(call) is some(step)
-    and body.pointers.get(pointer) is some(name)
-    and text.starts_with("{body.file}:{step.line}: hazard in {function.name}: `{name}` is held")
-}
-
-// Whether some piece of the report began by naming this error's file, line, function and callee.
-spec fn is_error_written(program: Program, id: Int, call: Int) -> Bool {
-  any put(piece) returned _ { announces_error(piece, program, id, call) }
-}
-
-spec fn announces_error(text: [u8], program: Program, id: Int, call: Int) -> Bool {
-  program.functions.get(id) is some(function)
-    and function.body is some(body)
-    and body.steps.get(call) is some(step)
-    and step.action is :call(called, _)
-    and program.functions.get(called) is some(callee)
-    and text.starts_with("{body.file}:{step.line}: error: {function.name} calls {callee.name},")
-}
 
 fn defined_in_order(program: Program) -> List<Size> {
   claim every id in result { id < program.functions.size }
