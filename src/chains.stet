@@ -1,8 +1,8 @@
 // Finds the calls, each with its line, by which a function leads to a collection.
 import ./collection { Collection }
 import ./pause_rules { calls_unpaused }
-import ./pauses { search_unpaused }
 import ./program { Function, Program }
+import ./unpaused_calls { UnpausedCalls }
 
 // One call of a chain. Its line is in the caller's file.
 pub data Link { caller: Size, line: Int, callee: Size }
@@ -13,8 +13,8 @@ pub type Chains {
   call_lines: Map<(Int, Int), Int>,
 }
 
-pub fn Chains.new(program: Program, collection: Collection) -> Chains {
-  Chains { program, collection, call_lines: first_call_lines(program) }
+pub fn Chains.new(unpaused: UnpausedCalls, collection: Collection) -> Chains {
+  Chains { program: unpaused.program, collection, call_lines: first_call_lines(unpaused) }
 }
 
 // The calls that lead from a function that may collect down to a collector or an unknown function.
@@ -30,26 +30,20 @@ pub fn Chains.links_from(self, function: Size) -> List<Link> {
 }
 
 // For each caller and callee, the line of the first such call that can run and isn't paused.
-fn first_call_lines(program: Program) -> Map<(Int, Int), Int> {
+fn first_call_lines(unpaused: UnpausedCalls) -> Map<(Int, Int), Int> {
   claim every (caller, callee), line in result {
-    0 <= caller < program.functions.size and is_first_call(program.functions[caller], callee, line)
+    0 <= caller < unpaused.program.functions.size
+      and is_first_call(unpaused.program.functions[caller], callee, line)
   }
 
   var lines = Map<(Int, Int), Int>()
-  for caller, function in program.functions {
-    if function.declared == :needs_pause { continue }
-    body = function.body else continue
-    unpaused = search_unpaused(body)
-    for at, step in body.steps {
-      invariant every earlier in 0..at {
-        if body.steps[earlier].action is :call(callee, _)
-            and calls_unpaused(function, earlier, callee) {
-          lines.has((caller, callee))
-        }
-      }
+  for caller, calls in unpaused.by_caller {
+    for done, call in calls {
+      invariant every i in 0..done { lines.has((caller, calls[i].callee)) }
 
-      if unpaused.has(at) and step.action is :call(callee, _) and not lines.has((caller, callee)) {
-        lines[(caller, callee)] = step.line
+      if not lines.has((caller, call.callee)) {
+        body = unpaused.program.functions[caller].defined_body()
+        lines[(caller, call.callee)] = body.steps[call.at].line
       }
     }
   }

@@ -1,8 +1,8 @@
 // Works out which functions can lead to a collection, and by which calls.
 import ./pause_rules { calls_unpaused }
-import ./pauses
-import ./program { Body, Function, Program }
+import ./program { Function, Program }
 import ./search { Graph, Path, Query, Tree }
+import ./unpaused_calls { UnpausedCalls }
 
 // Whether a call of this function counts as a collection, whatever it calls in turn.
 pub spec fn ends_chain(function: Function) -> Bool {
@@ -39,12 +39,13 @@ pub type Collection {
     flag == (@from_collectors.has(id) or @from_unknowns.has(id))
   }
 
-pub fn Collection.of(program: Program) -> Collection {
-  claim identical(result.program, program)
-  claim every id in 0..program.functions.size {
-    result.may_collect[id] == leads_to_collection(program, id)
+pub fn Collection.of(unpaused: UnpausedCalls) -> Collection {
+  claim identical(result.program, unpaused.program)
+  claim every id in 0..unpaused.program.functions.size {
+    result.may_collect[id] == leads_to_collection(unpaused.program, id)
   }
 
+  program = unpaused.program
   var collectors = List<Size>(), unknowns = List<Size>()
   for id, function in program.functions {
     invariant every other in 0..id {
@@ -58,7 +59,7 @@ pub fn Collection.of(program: Program) -> Collection {
     }
   }
 
-  callers = call_graph(program).reversed()
+  callers = call_graph(unpaused).reversed()
   from_collectors = callers.search(Query { starts: collectors })
   from_unknowns = callers.search(Query { starts: unknowns })
   may_collect =
@@ -92,35 +93,15 @@ pub fn Collection.chain_from(self, function: Size) -> List<Int> {
   path.reversed()
 }
 
-fn call_graph(program: Program) -> Graph {
-  claim result.successors.size == program.functions.size
-  claim every id, caller in program.functions {
-    every callee in 0..program.functions.size {
+fn call_graph(unpaused: UnpausedCalls) -> Graph {
+  claim result.successors.size == unpaused.program.functions.size
+  claim every id, caller in unpaused.program.functions {
+    every callee in 0..unpaused.program.functions.size {
       result.has_edge(id, callee) == calls(caller, callee)
     }
   }
 
-  var successors = List<List<Size>>()
-  for function in program.functions { successors.push(callees_of(function)) }
-
-  Graph { successors }
-}
-
-fn callees_of(function: Function) -> List<Size> {
-  claim every callee in result { calls(function, callee) }
-  claim every callee: Size {
-    if calls(function, callee) { result.has(callee) }
-  }
-
-  if function.declared == :needs_pause { return [] }
-  body = function.body else return []
-  unpaused = pauses.search_unpaused(body)
-  var callees = List<Size>()
-  for at, step in body.steps {
-    if unpaused.has(at) and step.action is :call(callee, _) { callees.push(callee) }
-  }
-
-  callees
+  Graph { successors: unpaused.by_caller.map(made => made.map(call => call.callee)) }
 }
 
 // Whether this search went from callees to their callers, starting where chains end.

@@ -9,7 +9,7 @@ fn calling(name: Str, callees: Str) -> Text {
 // The names on the chain from f, or "" if f can't collect.
 fn chain_of_f(text: Str) -> Text {
   program = load("collector gc; nogc strlen; {text}")
-  collection = Collection.of(program)
+  collection = Collection.of(UnpausedCalls.of(program))
   id = program.functions.find_where(function => function.name == "f") else panic("there's an f")
   if not collection.may_collect[id] { return "" }
   collection.chain_from(id).map(link => program.functions[link].name).join(" ")

@@ -1,9 +1,7 @@
 // Finds where collection is switched off in one function.
 import ./hazard_rules { jumps }
 import ./pause_rules as rules
-import ./program {
-  Action, Body, Program, is_past_start, reached_means_past_start, run_shows_it_can_run,
-}
+import ./program { Action, Body, is_past_start, reached_means_past_start, run_shows_it_can_run }
 import ./search { Path, Query, Route, Routes, Tree }
 
 part proofs/pauses
@@ -103,29 +101,6 @@ pub fn stray_resumes(body: Body) -> List<Size> {
   }
 
   resumes.filter(at => not backward.successors[at].any(from => paused.has(from)))
-}
-
-// The steps of this function that call a `needs_pause` function and aren't paused, in order.
-pub fn calls_lacking_pause(program: Program, id: Size) -> List<Size> {
-  proved require id < program.functions.size
-  claim every call: Size { result.has(call) == rules.lacks_pause(program, id, call) }
-
-  if program.functions[id].declared == :needs_pause { return [] }
-  body = program.functions[id].body else return []
-  var calls = List<Size>()
-  for at, step in body.steps {
-    invariant every i in 0..at {
-      if rules.lacks_pause(program, id, i) { calls.has(i) }
-    }
-
-    if step.action is :call(callee, _) and program.functions[callee].declared == :needs_pause {
-      calls.push(at)
-    }
-  }
-
-  if calls.is_empty() { return [] }
-  unpaused = search_unpaused(body)
-  calls.filter(call => unpaused.has(call))
 }
 
 fn steps_that(body: Body, action: Action) -> List<Size> {

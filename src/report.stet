@@ -5,9 +5,10 @@ import ./completeness
 import ./hazard_rules as rules
 import ./hazards { Checker, Hazards }
 import ./pause_rules { has_its_pauses, lacks_pause, runs_unpaused }
-import ./pauses { Pauses, calls_lacking_pause }
+import ./pauses { Pauses }
 import ./program { Program }
 import ./slips
+import ./unpaused_calls { UnpausedCalls }
 import ./wording { Counts }
 
 part proofs/report
@@ -50,8 +51,9 @@ pub fn write_report<E>(program: Program, write: fn(Str) fails E) -> Counts {
   claim if succeeds { (result.errors == 0) == has_its_pauses(program) }
 
   write_missing_names(program, write)
-  collection = Collection.of(program)
-  chains = Chains.new(program, collection)
+  unpaused = UnpausedCalls.of(program)
+  collection = Collection.of(unpaused)
+  chains = Chains.new(unpaused, collection)
   defined = defined_in_order(program)
   var hazard_count: Size = 0, error_count: Size = 0
   prove collection.may_collect == rules.collecting(program)
@@ -87,7 +89,7 @@ pub fn write_report<E>(program: Program, write: fn(Str) fails E) -> Counts {
     }
 
     write_slips_in(chains, id, write)
-    error_count += write_errors_in(program, id, write)
+    error_count += write_errors_in(unpaused, id, write)
     if collection.may_collect[id] { hazard_count += write_hazards_in(chains, id, write) }
   }
 
@@ -114,24 +116,25 @@ fn write_slips_in<E>(chains: Chains, id: Size, write: fn(Str) fails E) {
 }
 
 // Returns the number of errors.
-fn write_errors_in<E>(program: Program, id: Size, write: fn(Str) fails E) -> Size {
-  proved require id < program.functions.size
+fn write_errors_in<E>(unpaused: UnpausedCalls, id: Size, write: fn(Str) fails E) -> Size {
+  proved require id < unpaused.program.functions.size
   claim if succeeds {
     every call: Size {
-      if lacks_pause(program, id, call) { is_error_written(program, id, call) }
+      if lacks_pause(unpaused.program, id, call) { is_error_written(unpaused.program, id, call) }
     }
   }
 
   claim before write_error(id: function, call: call) {
-    function == id and lacks_pause(program, id, call)
+    function == id and lacks_pause(unpaused.program, id, call)
   }
 
   claim if succeeds { result == write_error.calls.size and put never failed }
   claim if succeeds {
-    (result == 0) == every call: Size { not lacks_pause(program, id, call) }
+    (result == 0) == every call: Size { not lacks_pause(unpaused.program, id, call) }
   }
 
-  calls = calls_lacking_pause(program, id)
+  program = unpaused.program
+  calls = unpaused.lacking_pause(id)
   if calls.is_empty() { return 0 }
   pauses = Pauses.of(program.functions[id].defined_body())
   for done, call in calls {
