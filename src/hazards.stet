@@ -48,7 +48,7 @@ pub fn Checker.new(body: Body) -> Checker {
     pauses: if body.steps.any(step => step.action is :pause) { Pauses.of(body) } else { none },
     uses: find_uses(body),
     changes: find_changes(body),
-    is_jump: body.steps.map(step => step.action is :jump),
+    is_jump: body.jump_flags(),
   }
 }
 

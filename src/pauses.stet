@@ -19,8 +19,11 @@ pub type Pauses { pub readonly body: read Body, paused: Tree, unpaused: Routes }
 pub fn Pauses.of(body: Body) -> Pauses {
   claim result.body == body
 
-  is_jump = body.steps.map(step => step.action is :jump)
-  Pauses { body, paused: search_paused(body), unpaused: Routes.new(search_unpaused(body), is_jump) }
+  Pauses {
+    body,
+    paused: search_paused(body),
+    unpaused: Routes.new(search_unpaused(body), body.jump_flags()),
+  }
 }
 
 pub fn Pauses.can_be_paused(self, at: Size) -> Bool {

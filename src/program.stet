@@ -87,6 +87,9 @@ pub fn Body.returns_at(self, at: Size) -> Bool {
   @steps[at].action is :jump and @flow.successors[at].is_empty()
 }
 
+// A flag for each step, which says whether it's a jump.
+pub fn Body.jump_flags(self) -> List<Bool> { @steps.map(step => step.action is :jump) }
+
 pub spec fn Body.calls_go_on(self) -> Bool {
   every at, step in @steps {
     if step.action is :call(_, _) { @flow.has_edge(at, at + 1) }
