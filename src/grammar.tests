@@ -148,10 +148,10 @@ pub fn meaning_of(line: Str) -> Line? {
   match tokens {
     ["}"] => :end
     [label, ":"] if is_name(label) => :label(label)
-    ["collector", ..] if is_list => :collectors(names)
-    ["nogc", ..] if is_list => :never_collect(names)
-    ["needs_pause", ..] if is_list => :need_pause(names)
-    ["noreturn", ..] if is_list => :never_return(names)
+    ["collector", ..] if is_list => :declaration(:collector, names)
+    ["nogc", ..] if is_list => :declaration(:nogc, names)
+    ["needs_pause", ..] if is_list => :declaration(:needs_pause, names)
+    ["noreturn", ..] if is_list => :noreturn(names)
     ["ptr", ..] if is_list => :variables(names.map(name => Variable { kind: :ptr, name }))
     ["int", ..] if is_list => :variables(names.map(name => Variable { kind: :int, name }))
     ["function", name, .., "\{"] if is_name(name) => header_of(name, tokens[2..tokens.size - 1])

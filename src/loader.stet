@@ -110,10 +110,8 @@ fn Loader.add_outside(edit self, parsed: Line, file: Str, line: Int) -> Draft? {
   claim if succeeds {
     match parsed {
       :blank => result is none
-      :collectors(names) => result is none and @declares(names, :collector)
-      :never_collect(names) => result is none and @declares(names, :nogc)
-      :need_pause(names) => result is none and @declares(names, :needs_pause)
-      :never_return(names) => result is none and every name in names { @never_return.has(name) }
+      :declaration(declaration, names) => result is none and @declares(names, declaration)
+      :noreturn(names) => result is none and every name in names { @never_return.has(name) }
       :function(name, parameters) => {
         result is some(draft)
           and draft.function < @functions.size
@@ -127,10 +125,10 @@ fn Loader.add_outside(edit self, parsed: Line, file: Str, line: Int) -> Draft? {
 
   match parsed {
     :blank => {}
-    :collectors(names) => for name in names { @declare(name, :collector, file, line) }
-    :never_collect(names) => for name in names { @declare(name, :nogc, file, line) }
-    :need_pause(names) => for name in names { @declare(name, :needs_pause, file, line) }
-    :never_return(names) => for name in names { @never_return.add(name) }
+    :declaration(declaration, names) => for name in names {
+      @declare(name, declaration, file, line)
+    }
+    :noreturn(names) => for name in names { @never_return.add(name) }
     :function(name, parameters) => {
       function = @id_of(name)
       if @functions[function].body is some(body) {
@@ -167,8 +165,7 @@ fn Loader.add_inside(edit self, edit draft: Draft, parsed: Line, line: Int) {
           and draft.ends_with(statement, line, @functions)
       }
       :end => @functions[draft.function].body is some(body) and draft.is_finished_as(body)
-      :collectors(_) | :never_collect(_) | :need_pause(_) | :never_return(_) | :function(_, _) =>
-        false
+      :declaration(_, _) | :noreturn(_) | :function(_, _) => false
     }
   }
 
@@ -181,7 +178,7 @@ fn Loader.add_inside(edit self, edit draft: Draft, parsed: Line, line: Int) {
       draft.add_statement(statement, callee, line)
     }
     :end => @functions[draft.function].body = draft.finish(line)
-    :collectors(_) | :never_collect(_) | :need_pause(_) | :never_return(_) | :function(_, _) => {
+    :declaration(_, _) | :noreturn(_) | :function(_, _) => {
       fail Problem { line, message: "expected the `}` of the function above" }
     }
   }

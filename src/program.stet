@@ -30,7 +30,8 @@ pub fn Function.defined_body(self) -> read Body {
   @body else panic("only a defined function is checked, or makes calls")
 }
 
-// A message that names two of these gives them in this order.
+// Each is named as the export spells it. A function has at most one, so `noreturn`, which goes with
+// any, isn't among them. A message that names two gives them in this order.
 pub type Declaration = collector | nogc | needs_pause
 
 pub data Place { file: Text, line: Int }

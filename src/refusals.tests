@@ -69,9 +69,7 @@ fn is_function(lines: [Line]) -> Bool {
     and resumes_have_pauses(code)
 }
 
-fn is_declaration(line: Line) -> Bool {
-  line is :collectors(_) | :never_collect(_) | :need_pause(_) | :never_return(_)
-}
+fn is_declaration(line: Line) -> Bool { line is :declaration(_, _) | :noreturn(_) }
 
 fn is_file(lines: [Line]) -> Bool {
   start = lines.find_where(line => not is_declaration(line)) else return true
@@ -81,8 +79,8 @@ fn is_file(lines: [Line]) -> Bool {
 }
 
 fn is_export(files: [List<Text>]) -> Bool {
-  var defined = List<Str>(), collectors = List<Str>(), never_collect = List<Str>()
-  var need_pause = List<Str>()
+  var defined = List<Str>(), collectors = List<Str>(), nogc = List<Str>()
+  var needs_pause = List<Str>()
   for file in files {
     lines = file.filter_map(line => meaning_of(line))
     if lines.size < file.size or not is_file(lines.filter(line => line is not :blank)) {
@@ -91,15 +89,15 @@ fn is_export(files: [List<Text>]) -> Bool {
 
     for line in lines {
       if line is :function(name, _) { defined.push(name) }
-      if line is :collectors(names) { collectors.extend(names) }
-      if line is :never_collect(names) { never_collect.extend(names) }
-      if line is :need_pause(names) { need_pause.extend(names) }
+      if line is :declaration(:collector, names) { collectors.extend(names) }
+      if line is :declaration(:nogc, names) { nogc.extend(names) }
+      if line is :declaration(:needs_pause, names) { needs_pause.extend(names) }
     }
   }
 
   are_distinct(defined)
-    and not collectors.any(name => never_collect.has(name))
-    and not need_pause.any(name => collectors.has(name) or never_collect.has(name))
+    and not collectors.any(name => nogc.has(name))
+    and not needs_pause.any(name => collectors.has(name) or nogc.has(name))
 }
 
 fn is_loaded(files: [List<Text>]) -> Bool {

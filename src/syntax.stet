@@ -3,6 +3,7 @@
 // Only `null` is reserved. Any other word is a keyword only where it can't be a name, since an
 // engine may well have a variable called `ptr` or `use`.
 import scan { Scanner }
+import ./program { Declaration }
 
 pub type Kind = ptr | int
 
@@ -10,10 +11,8 @@ pub data Variable { kind: Kind, name: Str }
 
 pub type Line =
   | blank
-  | collectors(List<Str>)
-  | never_collect(List<Str>)
-  | need_pause(List<Str>)
-  | never_return(List<Str>)
+  | declaration(Declaration, names: List<Str>)
+  | noreturn(names: List<Str>)
   | function(name: Str, parameters: List<Variable>)
   | variables(List<Variable>)
   | label(Str)
@@ -66,11 +65,12 @@ fn read_line(edit scanner: Scanner) -> Line {
     return :variables(read_names(edit scanner).map(name => Variable { kind, name }))
   }
 
+  if Declaration.from_name(word) is some(declaration) {
+    return :declaration(declaration, read_names(edit scanner))
+  }
+
   match word {
-    "collector" => :collectors(read_names(edit scanner))
-    "nogc" => :never_collect(read_names(edit scanner))
-    "needs_pause" => :need_pause(read_names(edit scanner))
-    "noreturn" => :never_return(read_names(edit scanner))
+    "noreturn" => :noreturn(read_names(edit scanner))
     "function" => read_header(edit scanner)
     "call" => :statement(read_call(edit scanner))
     "use" => :statement(Statement { reads: read_names(edit scanner) })

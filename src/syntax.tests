@@ -10,10 +10,11 @@ fn problem(text: Str) -> Text {
 
 test "declarations and the lines around statements" {
   expect parse(each("", " \t", "  # call f()")) == :blank
-  expect parse("collector gc, minor_gc") == :collectors(["gc", "minor_gc"])
-  expect parse("nogc _Z3len$1 # safe") == :never_collect(["_Z3len$1"])
-  expect parse("needs_pause link, needs_pause") == :need_pause(["link", "needs_pause"])
-  expect parse("noreturn abort, noreturn") == :never_return(["abort", "noreturn"])
+  expect parse("collector gc, minor_gc") == :declaration(:collector, ["gc", "minor_gc"])
+  expect parse("nogc _Z3len$1 # safe") == :declaration(:nogc, ["_Z3len$1"])
+  expect parse("needs_pause link, needs_pause")
+    == :declaration(:needs_pause, ["link", "needs_pause"])
+  expect parse("noreturn abort, noreturn") == :noreturn(["abort", "noreturn"])
   expect parse("function f() \{") == :function("f", [])
   expect parse("function f(ptr a, int n) \{")
     == :function("f", [Variable { kind: :ptr, name: "a" }, Variable { kind: :int, name: "n" }])

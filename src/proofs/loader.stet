@@ -18,14 +18,13 @@ spec fn Loader.keeps_others(self, earlier: Loader, parsed: Line, open: Size?) ->
   earlier.functions.size <= @functions.size
     and every name in earlier.never_return { @never_return.has(name) }
     and every name in @never_return {
-      earlier.never_return.has(name) or (parsed is :never_return(names) and names.has(name))
+      earlier.never_return.has(name) or (parsed is :noreturn(names) and names.has(name))
     }
     and every id, function in @functions {
       before = earlier.functions.get(id) else Function { name: function.name }
       function.name == before.name
         and (function.declared == before.declared
-          or (parsed is :collectors(names) | :never_collect(names) | :need_pause(names)
-            and names.has(function.name)))
+          or (parsed is :declaration(_, names) and names.has(function.name)))
         and (function.body == before.body or (parsed is :end and open == id))
     }
 }
