@@ -16,7 +16,7 @@ pub data Problem { line: Int, message: Text }
 pub type Loader {
   functions: List<Function> = [],
   function_ids: Map<Text, Size> = Map(),
-  never_return: Set<Text> = Set(),
+  declared_noreturn: Set<Text> = Set(),
 }
   // Each name stands for one function.
   claim every id, function in @functions { @function_ids.get(function.name) == id }
@@ -64,7 +64,7 @@ pub fn Loader.finish(take self) -> Program {
   claim result.functions.size == (old @functions).size
   claim every id, function in result.functions { (old self).is_finished_as(id, function) }
 
-  claim result.never_return == old @never_return
+  claim result.declared_noreturn == old @declared_noreturn
   claim ends_paths_safely(result)
 
   // Each path that a report shows is one of its function's, so none goes on past such a call.
@@ -72,24 +72,25 @@ pub fn Loader.finish(take self) -> Program {
     every path: Path { not (old self).goes_past_an_end(function, path.nodes) }
   }
 
-  if not @never_return.is_empty() {
-    never_returns = noreturn.find_standing(@functions, @never_return)
+  if not @declared_noreturn.is_empty() {
+    standing = noreturn.find_standing(@functions, @declared_noreturn)
     for edit function in @functions {
-      if edit function.body is some(body) { body.flow = flow_ending_at(never_returns, body) }
+      if edit function.body is some(body) { body.flow = flow_ending_at(standing, body) }
     }
   }
 
   // allow(slow-guard): The callees are checked once, for the whole program.
-  program = Program { functions: take @functions, never_return: take @never_return }
+  program = Program { functions: take @functions, declared_noreturn: take @declared_noreturn }
   proof finished_ends_paths_safely(old self, program)
   program
 }
 
-// The body's flow, with no edge out of a call that never returns. There's a flag for each function.
-fn flow_ending_at(never_returns: [Bool], body: Body) -> Graph {
+// The body's flow, with no edge out of a call whose `noreturn` stands. `standing` has a flag for
+// each function.
+fn flow_ending_at(standing: [Bool], body: Body) -> Graph {
   claim result.successors.size == body.steps.size
   claim every at, step in body.steps {
-    if step.action is :call(callee, _) and never_returns.get(callee) == true {
+    if step.action is :call(callee, _) and standing.get(callee) == true {
       result.successors[at].is_empty()
     } else {
       result.successors[at] == body.flow.successors[at]
@@ -98,7 +99,7 @@ fn flow_ending_at(never_returns: [Bool], body: Body) -> Graph {
 
   var successors = copy body.flow.successors
   for at, step in body.steps {
-    if step.action is :call(callee, _) and never_returns[callee] { successors[at].clear() }
+    if step.action is :call(callee, _) and standing[callee] { successors[at].clear() }
   }
 
   Graph { successors }
@@ -111,7 +112,7 @@ fn Loader.add_outside(edit self, parsed: Line, file: Str, line: Int) -> Draft? {
     match parsed {
       :blank => result is none
       :declaration(declaration, names) => result is none and @declares(names, declaration)
-      :noreturn(names) => result is none and every name in names { @never_return.has(name) }
+      :noreturn(names) => result is none and every name in names { @declared_noreturn.has(name) }
       :function(name, parameters) => {
         result is some(draft)
           and draft.function < @functions.size
@@ -128,7 +129,7 @@ fn Loader.add_outside(edit self, parsed: Line, file: Str, line: Int) -> Draft? {
     :declaration(declaration, names) => for name in names {
       @declare(name, declaration, file, line)
     }
-    :noreturn(names) => for name in names { @never_return.add(name) }
+    :noreturn(names) => for name in names { @declared_noreturn.add(name) }
     :function(name, parameters) => {
       function = @id_of(name)
       if @functions[function].body is some(body) {

@@ -24,7 +24,7 @@ fn Definition.rows_that_run(self) -> List<Int> { @states("").map(state => state.
 
 // The function's rows that some run gets to with collection on.
 fn Export.unpaused_rows(self, function: Definition) -> List<Int> {
-  if @need_pause.has(function.name) { return [] }
+  if @needs_pause.has(function.name) { return [] }
   function.pause_states().filter(state => not state.1).map(state => state.0).sorted()
 }
 
@@ -50,8 +50,7 @@ fn Export.distances_to(self, ends: [Text]) -> Map<Text, Int> {
 data Model { export: Export, to_collector: Map<Text, Int>, to_unknown: Map<Text, Int> }
 
 fn Model.of(export: Export) -> Model {
-  known =
-    export.definitions.map(function => function.name) + export.collectors + export.never_collect
+  known = export.definitions.map(function => function.name) + export.collectors + export.nogc
   called = export.definitions.flat_map(function => export.callees(function))
   Model {
     export,
@@ -81,7 +80,7 @@ fn Definition.distances_from(self, first: Int, is_last: fn(Row) -> Bool) -> Map<
 
 // How many rows after the call is the nearest use of the value that the pointer has there.
 fn Definition.distance_to_use(self, pointer: Str, call: Int) -> Int? {
-  if @rows[call].writes == pointer or @rows[call].never_returns { return none }
+  if @rows[call].writes == pointer or @rows[call].ends_path { return none }
   distances = @distances_from(call + 1, row => row.writes == pointer)
   (try distances.entry_list().first_where(entry => @rows[entry.key].reads.has(pointer))).value + 1
 }
@@ -112,7 +111,7 @@ fn Definition.rows_along(self, labels: Str, first: Int, last: Int) -> List<Int> 
   expect @rows[first].block == blocks[0]
   var path: List<Int> = [first], at = first, entered = 1
   while at != last or entered < blocks.size {
-    expect not @rows[at].never_returns
+    expect not @rows[at].ends_path
     if @rows[at].jumps_to is some(targets) {
       expect targets.has(blocks[entered])
       at = @block_starts[blocks[entered]]
@@ -226,7 +225,7 @@ fn Export.opening_warnings(self) -> List<Text> {
   var seen = @definitions.map(function => function.name), warnings = List<Text>()
   for function in @definitions { seen.append(function.rows.filter_map(row => row.callee)) }
   for file in @files {
-    for declared in file.need_pause {
+    for declared in file.needs_pause {
       if seen.has(declared.name) { continue }
       seen.push(declared.name)
       warnings.push(
@@ -242,7 +241,7 @@ fn Export.opening_warnings(self) -> List<Text> {
 // The function's warnings that take one line, in order.
 fn Export.short_warnings(self, function: Definition) -> List<Text> {
   var warnings = List<(Int, Text)>()
-  if @never_return.has(function.name) and function.first_return() is some(line) {
+  if @declared_noreturn.has(function.name) and function.first_return() is some(line) {
     warnings.push((function.line, "is declared `noreturn`, but can return at line {line}"))
   }
 
@@ -291,13 +290,13 @@ pub fn expect_report(export: Export, text: Str) -> Counts {
   var paragraphs = text.split_text("\n\n").list(), counts = Counts {}
   for warning in export.opening_warnings() { expect paragraphs.remove(0) == warning }
   for function in export.definitions.sorted_by(each => (each.file[..], each.line)) {
-    if export.never_collect.has(function.name) and model.may_collect(function.name) {
+    if export.nogc.has(function.name) and model.may_collect(function.name) {
       model.expect_warning(function, paragraphs.remove(0).lines())
     }
 
     for warning in export.short_warnings(function) { expect paragraphs.remove(0) == warning }
     for call in export.unpaused_rows(function) {
-      if function.rows[call].callee is some(callee) and export.need_pause.has(callee) {
+      if function.rows[call].callee is some(callee) and export.needs_pause.has(callee) {
         function.expect_error(call, callee, paragraphs.remove(0).lines())
         counts.errors += 1
       }
@@ -384,10 +383,10 @@ test "random noreturn declarations are often right, wrong, or exposed by another
   var right = 0, wrong = 0, exposed = 0
   for seed in 0..300 {
     export = random_export(u64(seed)).with_noreturn(u64(seed))
-    for function in export.definitions.filter(each => export.never_return.has(each.name)) {
+    for function in export.definitions.filter(each => export.declared_noreturn.has(each.name)) {
       var trusting = copy function
       for edit row in trusting.rows {
-        row.never_returns = row.callee is some(callee) and export.never_return.has(callee)
+        row.ends_path = row.callee is some(callee) and export.declared_noreturn.has(callee)
       }
 
       if function.first_return() is none {

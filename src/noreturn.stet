@@ -5,17 +5,20 @@ import ./search { Path }
 
 part proofs/noreturn
 
-// Some functions, with a flag for each that says whether paths end at its calls.
-pub spec data Ends { flags: List<Bool> }
+// A choice of the declarations that stand, with a flag for each function. Paths end at the calls of
+// those that are flagged.
+pub spec data Standing { flags: List<Bool> }
 
 // Whether just declared functions are flagged, and none of them has a path to a `return` that's
 // left once the paths are ended at them all.
-pub spec fn can_all_stand(functions: [Function], declared: Set<Text>, ends: [Bool]) -> Bool {
-  ends.size == functions.size and every id, function in functions {
-    if ends[id] {
+pub spec fn can_all_stand(functions: [Function], declared: Set<Text>, standing: [Bool]) -> Bool {
+  standing.size == functions.size and every id, function in functions {
+    if standing[id] {
       declared.has(function.name)
         and if function.body is some(body) {
-          every at in 0..body.steps.size { not (body.is_return(at) and gets_to(body, ends, at)) }
+          every at in 0..body.steps.size {
+            not (body.is_return(at) and gets_to(body, standing, at))
+          }
         }
     }
   }
@@ -23,22 +26,24 @@ pub spec fn can_all_stand(functions: [Function], declared: Set<Text>, ends: [Boo
 
 // A declaration is ignored only if no choice of the others would let it stand.
 pub spec fn stands(functions: [Function], declared: Set<Text>, id: Size) -> Bool {
-  id < functions.size and any ends: Ends {
-    can_all_stand(functions, declared, ends.flags) and ends.flags[id]
+  id < functions.size and any standing: Standing {
+    can_all_stand(functions, declared, standing.flags) and standing.flags[id]
   }
 }
 
 // Whether some run gets to this step without going on past a call of a flagged function.
-pub spec fn gets_to(body: Body, ends: [Bool], at: Int) -> Bool {
-  any run: Path { avoids(body, ends, run.nodes, at) }
+pub spec fn gets_to(body: Body, standing: [Bool], at: Int) -> Bool {
+  any run: Path { avoids(body, standing, run.nodes, at) }
 }
 
-pub spec fn avoids(body: Body, ends: [Bool], run: [Int], at: Int) -> Bool {
-  body.is_run(run, at) and every i in 0..run.size - 1 { not ends_at(body, ends, run[i]) }
+pub spec fn avoids(body: Body, standing: [Bool], run: [Int], at: Int) -> Bool {
+  body.is_run(run, at) and every i in 0..run.size - 1 { not ends_at(body, standing, run[i]) }
 }
 
-pub spec fn ends_at(body: Body, ends: [Bool], at: Int) -> Bool {
-  body.steps.get(at) is some(step) and step.action is :call(callee, _) and ends.get(callee) == true
+pub spec fn ends_at(body: Body, standing: [Bool], at: Int) -> Bool {
+  body.steps.get(at) is some(step)
+    and step.action is :call(callee, _)
+    and standing.get(callee) == true
 }
 
 // A step of a function.
@@ -120,6 +125,6 @@ pub fn find_standing(functions: [Function], declared: Set<Text>) -> List<Bool> {
   }
 
   proof the_rest_stand(functions, declared, standing, reached, waiting)
-  prove can_all_stand(functions, declared, Ends { flags: standing }.flags)
+  prove can_all_stand(functions, declared, Standing { flags: standing }.flags)
   standing
 }

@@ -4,9 +4,10 @@ import ./search { Graph, Path, Query, Tree }
 
 part proofs/runs
 
-// Has every function that the export defines, declares or calls, in the order that it first does
-// so. `never_return` has the names that are declared `noreturn`, rightly or not.
-pub data Program { functions: List<Function>, never_return: Set<Text> }
+// `functions` has each name that the export defines, calls or gives a `Declaration`, in the order
+// that it first does so. A name that's only declared `noreturn` isn't among them.
+// `declared_noreturn` has all of the names that are declared so, whether or not that stands.
+pub data Program { functions: List<Function>, declared_noreturn: Set<Text> }
   where every function in functions {
     if function.body is some(body) {
       every step in body.steps {

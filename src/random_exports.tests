@@ -9,7 +9,7 @@ pub data Row {
   reads: List<Text> = [],
   callee: Text? = none,
   callee_is_variable: Bool = false,  // A variable of that name has been declared by now.
-  never_returns: Bool = false,
+  ends_path: Bool = false,
   writes: Text? = none,
   is_null: Bool = false,
   registers: Text? = none,
@@ -31,7 +31,7 @@ pub data Definition {
 }
 
 pub fn Definition.next(self, at: Int) -> List<Int> {
-  if @rows[at].never_returns { return [] }
+  if @rows[at].ends_path { return [] }
   blocks = @rows[at].jumps_to else return [at + 1]
   blocks.map(block => @block_starts[block])
 }
@@ -62,7 +62,7 @@ pub data File {
   name: Text,
   lines: List<Text> = [],
   line_ending: Text,
-  need_pause: List<Declared> = [],
+  needs_pause: List<Declared> = [],
 }
 
 pub fn File.text(self) -> Text { @lines.join(@line_ending) }
@@ -72,9 +72,9 @@ pub data Export {
   files: List<File>,
   definitions: List<Definition> = [],
   collectors: List<Text> = [],
-  never_collect: List<Text> = [],
-  need_pause: List<Text> = [],
-  never_return: List<Text> = [],
+  nogc: List<Text> = [],
+  needs_pause: List<Text> = [],
+  declared_noreturn: List<Text> = [],
 }
 
 // Any of these may be defined, declared, both or neither.
@@ -257,7 +257,7 @@ fn add_declaration(edit file: File, edit rng: Rng, keyword: Str, names: [Text]) 
   for _ in 0..=rng.below(3) { chosen.push(pick(edit rng, names)) }
   line = add_line(edit file.lines, edit rng, "{keyword} {chosen.join(", ")}")
   if keyword == "needs_pause" {
-    file.need_pause.append(chosen.map(name => Declared { name, line }))
+    file.needs_pause.append(chosen.map(name => Declared { name, line }))
   }
 
   chosen
@@ -275,8 +275,8 @@ pub fn random_export(seed: u64) -> Export {
 
   // No function is declared in two ways.
   (collectors, rest) = (names[..2], names[2..])
-  need_pause = rest[..rng.below(3)]
-  others = rest[need_pause.size..]
+  needs_pause = rest[..rng.below(3)]
+  others = rest[needs_pause.size..]
   misspelled: List<Text> = ["q", "b0", "G"]  // No function has these, but variables and labels do.
   for at, name in functions {
     edit file = export.files[rng.below(export.files.size)]
@@ -287,10 +287,10 @@ pub fn random_export(seed: u64) -> Export {
     export.collectors.append(
       add_declaration(edit file, edit rng, "collector", collectors[..rng.below(3)])
     )
-    export.never_collect.append(add_declaration(edit file, edit rng, "nogc", others))
-    export.need_pause.append(add_declaration(edit file, edit rng, "needs_pause", need_pause))
+    export.nogc.append(add_declaration(edit file, edit rng, "nogc", others))
+    export.needs_pause.append(add_declaration(edit file, edit rng, "needs_pause", needs_pause))
     if rng.below(4) == 0 {
-      export.need_pause.append(add_declaration(edit file, edit rng, "needs_pause", misspelled))
+      export.needs_pause.append(add_declaration(edit file, edit rng, "needs_pause", misspelled))
     }
   }
 
@@ -304,15 +304,15 @@ pub fn Export.with_noreturn(take self, seed: u64) -> Export {
   for edit file in export.files {
     names = List.filled_by(1 + rng.below(4), _ => pick(edit rng, functions))
     _ = add_line(edit file.lines, edit rng, "noreturn {names.join(", ")}")
-    export.never_return.append(names)
+    export.declared_noreturn.append(names)
   }
 
   // Ignores one wrong declaration at a time, and then looks at every function again.
-  var standing = copy export.never_return
+  var standing = copy export.declared_noreturn
   loop {
     for edit function in export.definitions {
       for edit row in function.rows {
-        row.never_returns = row.callee is some(callee) and standing.has(callee)
+        row.ends_path = row.callee is some(callee) and standing.has(callee)
       }
     }
 

@@ -41,7 +41,7 @@ spec fn is_run_given(program: Program, body: Body, run: [Int], shown: [Return]) 
 }
 
 spec fn is_declared(program: Program, id: Int) -> Bool {
-  program.functions.get(id) is some(function) and program.never_return.has(function.name)
+  program.functions.get(id) is some(function) and program.declared_noreturn.has(function.name)
 }
 
 // Whether a path ends at a call only if the callee is declared `noreturn`, and has no path to a

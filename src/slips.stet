@@ -16,7 +16,7 @@ pub fn find_in(program: Program, id: Size, may_collect: Bool) -> List<Slip> {
   body = function.defined_body()
   var slips = List<Slip>()
   if function.declared == :nogc and may_collect { slips.push(:wrong_nogc) }
-  if program.never_return.has(function.name) and first_return(body) is some(at) {
+  if program.declared_noreturn.has(function.name) and first_return(body) is some(at) {
     slips.push(:wrong_noreturn(at))
   }
 

@@ -16,9 +16,9 @@ spec fn Loader.declares(self, names: [Str], declaration: Declaration) -> Bool {
 // function that the line is in.
 spec fn Loader.keeps_others(self, earlier: Loader, parsed: Line, open: Size?) -> Bool {
   earlier.functions.size <= @functions.size
-    and every name in earlier.never_return { @never_return.has(name) }
-    and every name in @never_return {
-      earlier.never_return.has(name) or (parsed is :noreturn(names) and names.has(name))
+    and every name in earlier.declared_noreturn { @declared_noreturn.has(name) }
+    and every name in @declared_noreturn {
+      earlier.declared_noreturn.has(name) or (parsed is :noreturn(names) and names.has(name))
     }
     and every id, function in @functions {
       before = earlier.functions.get(id) else Function { name: function.name }
@@ -29,7 +29,8 @@ spec fn Loader.keeps_others(self, earlier: Loader, parsed: Line, open: Size?) ->
     }
 }
 
-// Whether this is the function that was loaded, less just the edges out of calls that never return.
+// Whether this is the function that was loaded, less just the edges out of each call whose
+// `noreturn` stands.
 spec fn Loader.is_finished_as(self, id: Int, function: Function) -> Bool {
   loaded = @functions.get(id) else return false
   written = loaded.body else return function == loaded
@@ -40,7 +41,7 @@ spec fn Loader.is_finished_as(self, id: Int, function: Function) -> Bool {
     and body.labels == written.labels
     and body.steps == written.steps
     and every at, step in written.steps {
-      if @never_returns_from(step) {
+      if @ends_path_at(step) {
         body.flow.successors[at].is_empty()
       } else {
         body.flow.successors[at] == written.flow.successors[at]
@@ -48,16 +49,17 @@ spec fn Loader.is_finished_as(self, id: Int, function: Function) -> Bool {
     }
 }
 
-// Whether this is a path of the function that takes another step after a call that never returns.
+// Whether this is a path of the function that takes another step after a call whose `noreturn`
+// stands.
 spec fn Loader.goes_past_an_end(self, function: Function, path: [Int]) -> Bool {
   function.body is some(body)
     and body.flow.has_path(path)
-    and any i in 0..path.size - 1 { @never_returns_from(body.steps[path[i]]) }
+    and any i in 0..path.size - 1 { @ends_path_at(body.steps[path[i]]) }
 }
 
 // Whether the step calls a function by a name whose `noreturn` declaration stands.
-spec fn Loader.never_returns_from(self, step: Step) -> Bool {
-  step.action is :call(id, _) and noreturn.stands(@functions, @never_return, id)
+spec fn Loader.ends_path_at(self, step: Step) -> Bool {
+  step.action is :call(id, _) and noreturn.stands(@functions, @declared_noreturn, id)
 }
 
 spec fn Draft.declares(self, variables: [Variable]) -> Bool {
@@ -144,38 +146,43 @@ spec fn Draft.leads(self, from: Int, to: Int) -> Bool {
 
 proof fn finished_ends_paths_safely(loader: Loader, program: Program) {
   require program.functions.size == loader.functions.size
-  require program.never_return == loader.never_return
+  require program.declared_noreturn == loader.declared_noreturn
   require every id, function in program.functions { loader.is_finished_as(id, function) }
   claim ends_paths_safely(program)
 
   prove every id in 0..program.functions.size {
-    if noreturn.stands(loader.functions, loader.never_return, id) {
+    if noreturn.stands(loader.functions, loader.declared_noreturn, id) {
       real_runs.is_dead_end(program, id)
     }
   } by {
-    prove every ends: noreturn.Ends {
-      if noreturn.can_all_stand(loader.functions, loader.never_return, ends.flags)
-          and ends.flags[id] {
+    prove every standing: noreturn.Standing {
+      if noreturn.can_all_stand(loader.functions, loader.declared_noreturn, standing.flags)
+          and standing.flags[id] {
         real_runs.is_dead_end(program, id)
       }
     } by {
-      standing_one_is_dead_end(loader, program, ends, id)
+      standing_one_is_dead_end(loader, program, standing, id)
     }
   }
 }
 
 // Each run that's left in the finished body avoids the calls of all that can stand.
-proof fn standing_one_is_dead_end(loader: Loader, program: Program, ends: noreturn.Ends, id: Size) {
+proof fn standing_one_is_dead_end(
+  loader: Loader,
+  program: Program,
+  standing: noreturn.Standing,
+  id: Size,
+) {
   require program.functions.size == loader.functions.size and id < program.functions.size
-  require program.never_return == loader.never_return
+  require program.declared_noreturn == loader.declared_noreturn
   require loader.is_finished_as(id, program.functions[id])
-  require noreturn.can_all_stand(loader.functions, loader.never_return, ends.flags)
-    and ends.flags[id]
+  require noreturn.can_all_stand(loader.functions, loader.declared_noreturn, standing.flags)
+    and standing.flags[id]
   claim real_runs.is_dead_end(program, id)
 
   if program.functions[id].body is some(body) and loader.functions[id].body is some(written) {
     prove every at: Size, run: Path {
-      if body.is_run(run.nodes, at) { noreturn.avoids(written, ends.flags, run.nodes, at) }
+      if body.is_run(run.nodes, at) { noreturn.avoids(written, standing.flags, run.nodes, at) }
     }
   }
 }

@@ -93,22 +93,22 @@ proof fn still_justified(
   claim are_justified(functions, fewer, reached)
 }
 
-proof fn gets_to_entry(body: Body, ends: [Bool]) {
-  claim gets_to(body, ends, 0)
+proof fn gets_to_entry(body: Body, standing: [Bool]) {
+  claim gets_to(body, standing, 0)
 
-  prove avoids(body, ends, Path { nodes: [0] }.nodes, 0)
+  prove avoids(body, standing, Path { nodes: [0] }.nodes, 0)
 }
 
-proof fn gets_to_next(body: Body, ends: [Bool], from: Int, to: Int) {
-  require gets_to(body, ends, from)
-    and not ends_at(body, ends, from)
+proof fn gets_to_next(body: Body, standing: [Bool], from: Int, to: Int) {
+  require gets_to(body, standing, from)
+    and not ends_at(body, standing, from)
     and body.flow.has_edge(from, to)
-  claim gets_to(body, ends, to)
+  claim gets_to(body, standing, to)
 
   prove every run: Path {
-    if avoids(body, ends, run.nodes, from) { gets_to(body, ends, to) }
+    if avoids(body, standing, run.nodes, from) { gets_to(body, standing, to) }
   } by {
-    prove avoids(body, ends, Path { nodes: run.nodes + [to] }.nodes, to)
+    prove avoids(body, standing, Path { nodes: run.nodes + [to] }.nodes, to)
   }
 }
 
