@@ -54,7 +54,7 @@ pub fn Loader.add_file(edit self, file: Str, text: Str) {
   }
 
   if open is some(draft) {
-    fail Problem { line: draft.steps[0].line, message: "this function has no closing `}`" }
+    fail Problem { line: draft.header_line(), message: "this function has no closing `}`" }
   }
 }
 
@@ -135,7 +135,7 @@ fn Loader.add_outside(edit self, parsed: Line, file: Str, line: Int) -> Draft? {
       if @functions[function].body is some(body) {
         fail Problem {
           line,
-          message: "`{name}` is already defined at {body.file}:{body.steps[0].line}",
+          message: "`{name}` is already defined at {body.file}:{body.header_line()}",
         }
       }
 
@@ -226,8 +226,8 @@ type Draft {
     if slot is :pointer(pointer) { pointer < @pointers.size and @pointers[pointer] == name }
   }
 
-// The first steps stand for the caller, who assigns the parameters. They count as part of the first
-// block, but a jump to that block doesn't repeat them.
+// The first steps stand for the header, and for the caller, who assigns the parameters. They count
+// as part of the first block, but a jump to that block doesn't repeat them.
 fn Draft.new(function: Size, file: Str, line: Int, parameters: [Variable]) -> Draft {
   claim if succeeds {
     result.function == function and result.begins_with(parameters)
@@ -243,6 +243,8 @@ fn Draft.new(function: Size, file: Str, line: Int, parameters: [Variable]) -> Dr
 
   draft
 }
+
+fn Draft.header_line(self) -> Int { @steps[0].line }
 
 fn Draft.add_variable(edit self, variable: Variable, line: Int) {
   if @variables.has(variable.name) {
@@ -291,8 +293,14 @@ fn Draft.add_statement(edit self, statement: Statement, callee: Size?, line: Int
     @is_in_block = false
   }
 
-  callee_is_variable = statement.callee is some(name) and @variables.has(name)
-  @steps.push(Step { line, block: @block_starts.size - 1, reads, action, callee_is_variable })
+  callee_named_like_variable = statement.callee is some(name) and @variables.has(name)
+  @steps.push(Step {
+    line,
+    block: @block_starts.size - 1,
+    reads,
+    action,
+    callee_named_like_variable,
+  })
 }
 
 fn Draft.action_of(self, statement: Statement, callee: Size?, line: Int) -> Action {

@@ -254,7 +254,7 @@ fn Export.short_warnings(self, function: Definition) -> List<Text> {
   }
 
   for row in rows {
-    if row.callee_is_variable and row.callee is some(callee) {
+    if row.callee_named_like_variable and row.callee is some(callee) {
       warnings.push((row.line, "calls {callee} by name, but has a variable `{callee}`"))
     }
   }

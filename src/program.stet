@@ -37,8 +37,9 @@ pub type Declaration = collector | nogc | needs_pause
 
 pub data Place { file: Text, line: Int }
 
-// A run begins at step 0, and goes on along the edges of `flow`. None of them leads back to step 0.
-// Once the program is loaded, none leads on from a call whose `noreturn` stands.
+// A run begins at step 0, which stands for the function's header, and goes on along the edges of
+// `flow`. None of them leads back to step 0. Once the program is loaded, none leads on from a call
+// whose `noreturn` stands.
 pub data Body {
   file: Text,
   pointers: List<Text>,
@@ -55,8 +56,8 @@ pub data Step {
   block: Size,
   reads: List<Size> = [],
   action: Action = :nothing,
-  // A `ptr` or `int` that's declared above has the callee's name.
-  callee_is_variable: Bool = false,
+  // The step is a call by name, and a `ptr` or `int` that's declared above has that name too.
+  callee_named_like_variable: Bool = false,
 }
 
 pub type Action =
@@ -69,6 +70,8 @@ pub type Action =
   | pause
   | resume
   | call(callee: Size, target: Size?)  // The target is assigned once the callee has returned.
+
+pub fn Body.header_line(self) -> Int { @steps[0].line }
 
 // Whether these steps, in this order, are a run of the function as far as `end`.
 pub spec fn Body.is_run(self, run: [Int], end: Int) -> Bool {

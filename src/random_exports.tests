@@ -8,7 +8,7 @@ pub data Row {
   block: Int = 0,
   reads: List<Text> = [],
   callee: Text? = none,
-  callee_is_variable: Bool = false,  // A variable of that name has been declared by now.
+  callee_named_like_variable: Bool = false,  // A variable of that name has been declared by now.
   ends_path: Bool = false,
   writes: Text? = none,
   is_null: Bool = false,
@@ -127,7 +127,7 @@ fn random_call(edit rng: Rng, scope: Scope) -> Row {
 
   for _ in 0..rng.below(5) { arguments.push(random_value(edit rng, scope, edit reads)) }
   text = "call {callee}({arguments.join(", ")})"
-  Row { text, reads, callee, callee_is_variable: scope.variables.has(callee) }
+  Row { text, reads, callee, callee_named_like_variable: scope.variables.has(callee) }
 }
 
 const pause_row = Row { text: "pause", pauses: true }

@@ -234,6 +234,8 @@ fn put<E>(piece: Str, write: fn(Str) fails E) { write(piece) }
 fn defined_in_order(program: Program) -> List<Size> {
   claim every id in result { id < program.functions.size }
   claim every id, function in program.functions { result.has(id) == (function.body is not none) }
+
+  // They go by file name, and then by the line of step 0, which is the header's.
   claim every i in 1..result.size {
     program.functions[result[i - 1]].body is some(first)
       and program.functions[result[i]].body is some(second)
@@ -248,7 +250,7 @@ fn defined_in_order(program: Program) -> List<Size> {
 
   ids.sort_by(id => {
     body = program.functions[id].defined_body()
-    (body.file[..], body.steps[0].line)
+    (body.file[..], body.header_line())
   })
 
   ids

@@ -79,15 +79,15 @@ fn first_unfilled_uses(body: Body) -> List<Size?> {
 fn calls_named_like_variables(body: Body) -> List<Size> {
   claim every at in result { at < body.steps.size }
   claim every at, step in body.steps {
-    result.has(at) == (step.callee_is_variable and body.can_run(at))
+    result.has(at) == (step.callee_named_like_variable and body.can_run(at))
   }
 
   var calls = List<Size>()
   for at, step in body.steps {
     invariant every call in calls { call < at }
-    invariant every i in 0..at { calls.has(i) == body.steps[i].callee_is_variable }
+    invariant every i in 0..at { calls.has(i) == body.steps[i].callee_named_like_variable }
 
-    if step.callee_is_variable { calls.push(at) }
+    if step.callee_named_like_variable { calls.push(at) }
   }
 
   body.that_can_run(calls)

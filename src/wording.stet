@@ -31,10 +31,10 @@ pub fn describe_slip(chains: Chains, id: Size, slip: Slip) -> Text {
   (line, problem) = match slip {
     :wrong_nogc => {
       chain = describe_chain(chains.program, chains.links_from(id))
-      (body.steps[0].line, "is declared `nogc`, but its body may collect\n{chain}")
+      (body.header_line(), "is declared `nogc`, but its body may collect\n{chain}")
     }
     :wrong_noreturn(at) => {
-      (body.steps[0].line, "is declared `noreturn`, but can return at line {body.steps[at].line}")
+      (body.header_line(), "is declared `noreturn`, but can return at line {body.steps[at].line}")
     }
     :unfilled_pointer(pointer, at) => {
       (body.steps[at].line, "uses `{body.pointers[pointer]}`, which is never given an object")
