@@ -3,8 +3,10 @@
 part of search
 
 // A node is wide if it has more edges than this, and common if more edges of wide nodes lead to it.
-// It's the number of edges that one word of a BitSet stands for.
-const many = 64
+const many_edges = 64
+
+// The number of common nodes that one word of a BitSet stands for.
+const bits_per_word = 64
 
 // A wide node's targets. The common ones are given by their positions in `Overlaps.common`.
 data Targets { common: BitSet, others: List<Size> }
@@ -23,24 +25,25 @@ pub type Overlaps {
 pub fn Overlaps.of(graph: Graph, search_count: Size) -> Overlaps {
   claim result.graph == graph
 
-  if search_count <= searches_to_repay or graph.successors.all(targets => targets.size <= many) {
+  if search_count <= searches_to_repay
+      or graph.successors.all(targets => targets.size <= many_edges) {
     return Overlaps { graph: proof_only(graph) }
   }
 
   var counts = List.filled(graph.successors.size, 0)
   for targets in graph.successors {
-    if targets.size <= many { continue }
+    if targets.size <= many_edges { continue }
     for node in targets { counts[node] += 1 }
   }
 
   var common = List<Size>(), positions = List<Size?>()
   for node, count in counts {
-    positions.push(if count > many { common.size } else { none })
-    if count > many { common.push(node) }
+    positions.push(if count > many_edges { common.size } else { none })
+    if count > many_edges { common.push(node) }
   }
 
   // A set costs more than it saves unless it stands for many edges, and more than it has words.
-  least = max(many, common.size / many)
+  least = max(many_edges, common.size / bits_per_word)
   var wide = Map<Size, Targets>()
   for from, targets in graph.successors {
     if targets.size <= least { continue }
@@ -69,7 +72,7 @@ fn split(graph: Graph, from: Size, positions: [Size?], common: [Size]) -> Target
 
 // A wide node's other targets, if its common ones have all been tried. Otherwise the search has to
 // go through every target, so they count as tried from now on.
-fn Overlaps.shortcut(self, node: Size, edit tried: BitSet) -> [Size]? {
+fn Overlaps.targets_left(self, node: Size, edit tried: BitSet) -> [Size]? {
   from self
   claim if result is some(others) {
     (every target in others { @graph.has_edge(node, target) })

@@ -17,34 +17,32 @@ pub spec fn landmarks_on(path: [Int], is_landmark: [Bool]) -> [Int] {
 }
 
 // The node that a visit's path starts at, and the last visit on that path that's to a landmark.
-data Shortcut { start: Size, landmark: Size? }
+data Trail { start: Size, landmark: Size? }
 
 pub type Routes {
   pub readonly tree: Tree,
   pub readonly is_landmark: ProofOnly<List<Bool>>,
-  shortcuts: List<Shortcut>,  // Has one for each visit.
+  trails: List<Trail>,  // Has one for each visit.
 }
-  claim @shortcuts.size == @tree.visits.size
-  claim every at, shortcut in @shortcuts { is_shortcut(shortcut, @tree, @is_landmark, at) }
+  claim @trails.size == @tree.visits.size
+  claim every at, trail in @trails { is_trail(trail, @tree, @is_landmark, at) }
 
 // `is_landmark` has a flag for each node.
 pub fn Routes.new(take tree: Tree, is_landmark: List<Bool>) -> Routes {
   claim identical(result.tree, old tree) and result.is_landmark == is_landmark
 
-  var shortcuts = List<Shortcut>()
+  var trails = List<Trail>()
   for at, visit in tree.visits {
     before = if visit.parent is some(parent) {
-      shortcuts[parent]
+      trails[parent]
     } else {
-      Shortcut { start: visit.node, landmark: none }
+      Trail { start: visit.node, landmark: none }
     }
 
-    shortcuts.push(
-      if is_landmark[visit.node] { Shortcut { ..before, landmark: at } } else { before }
-    )
+    trails.push(if is_landmark[visit.node] { Trail { ..before, landmark: at } } else { before })
   }
 
-  Routes { tree, is_landmark: proof_only(is_landmark), shortcuts }
+  Routes { tree, is_landmark: proof_only(is_landmark), trails }
 }
 
 // Sums up the tree's path to a node that was found, and takes time only for its landmarks.
@@ -55,7 +53,7 @@ pub fn Routes.to(self, node: Size) -> Route {
   }
 
   :visited(last) = @tree.marks[node] else panic("the search found this node")
-  var landmarks = List<Int>(), next = @shortcuts[last].landmark
+  var landmarks = List<Int>(), next = @trails[last].landmark
   while next is some(at) {
     invariant is_landmark_or_none(next, @tree, @is_landmark)
     invariant landmarks_as_far_as(last, @tree, @is_landmark)
@@ -63,19 +61,19 @@ pub fn Routes.to(self, node: Size) -> Route {
 
     visit = @tree.visits[at]
     landmarks.push(visit.node)
-    next = if visit.parent is some(parent) { @shortcuts[parent].landmark } else { none }
+    next = if visit.parent is some(parent) { @trails[parent].landmark } else { none }
   }
 
-  route = Route { first: @shortcuts[last].start, landmarks: landmarks.reversed(), last: node }
+  route = Route { first: @trails[last].start, landmarks: landmarks.reversed(), last: node }
   prove route.sums_up(Path { nodes: @tree.path_of(last) }.nodes, @is_landmark)
   route
 }
 
-spec fn is_shortcut(shortcut: Shortcut, tree: Tree, is_landmark: [Bool], at: Size) -> Bool {
+spec fn is_trail(trail: Trail, tree: Tree, is_landmark: [Bool], at: Size) -> Bool {
   at < tree.visits.size
-    and shortcut.start == tree.path_of(at)[0]
-    and is_landmark_or_none(shortcut.landmark, tree, is_landmark)
-    and landmarks_as_far_as(shortcut.landmark, tree, is_landmark)
+    and trail.start == tree.path_of(at)[0]
+    and is_landmark_or_none(trail.landmark, tree, is_landmark)
+    and landmarks_as_far_as(trail.landmark, tree, is_landmark)
       == landmarks_as_far_as(at, tree, is_landmark)
 }
 

@@ -138,7 +138,8 @@ pub fn Graph.search_with(self, overlaps: Overlaps, query: Query) -> Tree {
     }
 
     from = visits[parent].node
-    if @successors[from].size > many and overlaps.shortcut(from, edit tried) is some(others) {
+    if @successors[from].size > many_edges
+        and overlaps.targets_left(from, edit tried) is some(others) {
       visit_unseen(others, parent, edit marks, edit visits)
     } else {
       visit_unseen(@successors[from], parent, edit marks, edit visits)
