@@ -248,7 +248,7 @@ These are proved of any export, once it's loaded. Paths may loop any number of t
   hazards (src/moved_pointers.stet).
 - A call is an error exactly when it can run, isn't paused, and names a `needs_pause` function. If
   there's no error, calls by name never lead from an ordinary function into a `needs_pause` one with
-  collection on (src/call_stacks.stet).
+  collection on (src/missing_pauses.stet).
 - A finished report has an entry for every hazard and every error, and for no other call. Each entry
   names its file, line and function, and the pointer or the function that needs a pause.
 - A check exits with 0 only if there's no hazard or error, and with 1 only if there is one. It gives

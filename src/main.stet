@@ -5,10 +5,10 @@ import cli
 import io
 import printf
 import system
-import ./call_stacks
 import ./completeness { defines_a_function, has_its_collectors, holds_nothing }
 import ./hazard_rules { is_hazard_free }
 import ./loader { Loader }
+import ./missing_pauses
 import ./moved_pointers
 import ./pause_rules { has_its_pauses }
 import ./program { Program }
@@ -92,7 +92,7 @@ fn main() -> u8 {
 
   // Nor does it pass while a function that needs a pause can be called by name with collection on.
   claim if result == 0 {
-    any load(_) returned program { has_its_pauses(program) and call_stacks.is_safe(program) }
+    any load(_) returned program { has_its_pauses(program) and missing_pauses.is_safe(program) }
   }
 
   claim if result == 1 {
@@ -125,6 +125,6 @@ fn main() -> u8 {
   }
 
   proof moved_pointers.hazard_free_is_safe(program)
-  proof call_stacks.error_free_is_safe(program)
+  proof missing_pauses.error_free_is_safe(program)
   if counts.hazards == 0 and counts.errors == 0 { 0 } else { 1 }
 }
