@@ -1,6 +1,7 @@
 // gchazards [FILE...]
 //
-// Loads the exports, and prints their hazards. This is the only module that uses ports.
+// Loads the exports, and prints their hazards, errors and warnings. This is the only module that
+// uses ports.
 import cli
 import io
 import printf

@@ -1,5 +1,6 @@
-// Makes small exports that are often incomplete, and says which message each should get. They have
-// few names, so that the same one turns up in several roles, and they have no hazards.
+// Makes small exports that are often incomplete, and says which message each should be refused
+// with, or else which warnings it should get. They have few names, so that the same one turns up in
+// several roles, and they have no hazards.
 import random { Rng }
 import ./random_exports { pick }
 
