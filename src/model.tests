@@ -1,26 +1,32 @@
-// Compares the report on random exports with a slow model that's written from SPEC.md and NOTES.md.
-// The proofs begin with a loaded program and end before the wording, and this covers both ends.
+// Compares the report on random exports with a slow model that's written from SPEC.md, README.md
+// and NOTES.md. The proofs begin with a loaded program and end before the wording, and this covers
+// both ends.
 import ./loader { Loader }
-import ./random_exports { Definition, Export, Row, random_export }
+import ./model_runs { Definition, Row }
+import ./random_exports { Export, random_export }
 import ./report
 import ./wording { Counts }
 
-// Every (row, is registered, holds an object) that a run can arrive at.
-fn Definition.states(self, pointer: Str) -> List<(Int, Bool, Bool)> {
-  var states: List<(Int, Bool, Bool)> = [(0, false, @parameters.has(pointer))], done = 0
-  while done < states.size {
-    (at, was_registered, did_hold) = states[done]
-    row = @rows[at]
-    is_registered = row.registers == pointer or (was_registered and row.unregisters != pointer)
-    holds = if row.writes == pointer { not row.is_null } else { did_hold }
-    for next in @next(at) { states.push_unique((next, is_registered, holds)) }
-    done += 1
+// Ends the paths at each call of one of these functions.
+fn Definition.end_paths_at(edit self, standing: [Text]) {
+  for edit row in @rows {
+    row.ends_path = row.callee is some(callee) and standing.has(callee)
   }
-
-  states
 }
 
-fn Definition.rows_that_run(self) -> List<Int> { @states("").map(state => state.0).sorted() }
+// Ends the paths at the calls whose `noreturn` stands. It ignores one wrong declaration at a time,
+// and then looks at every function again.
+fn Export.with_paths_ended(take self) -> Export {
+  var export = self
+  var standing = copy export.declared_noreturn
+  loop {
+    for edit function in export.definitions { function.end_paths_at(standing) }
+    wrong = export.definitions.first_where(
+      function => standing.has(function.name) and function.first_return() is not none
+    ) else return export
+    standing.retain(name => name != wrong.name)
+  }
+}
 
 // The function's rows that some run gets to with collection on.
 fn Export.unpaused_rows(self, function: Definition) -> List<Int> {
@@ -61,23 +67,6 @@ fn Model.of(export: Export) -> Model {
 
 fn Model.may_collect(self, name: Str) -> Bool { @to_collector.has(name) or @to_unknown.has(name) }
 
-// The rows that runs get to from `first`, nearest first, each with the number of rows before it.
-// They don't go on from a row that `is_last` accepts.
-fn Definition.distances_from(self, first: Int, is_last: fn(Row) -> Bool) -> Map<Int, Int> {
-  var distances = Map.of_pairs([(first, 0)]), waiting: List<Int> = [first]
-  while not waiting.is_empty() {
-    at = waiting.remove(0)
-    if is_last(@rows[at]) { continue }
-    for next in @next(at) {
-      if distances.has(next) { continue }
-      distances[next] = distances[at] + 1
-      waiting.push(next)
-    }
-  }
-
-  distances
-}
-
 // How many rows after the call is the nearest use of the value that the pointer has there.
 fn Definition.distance_to_use(self, pointer: Str, call: Int) -> Int? {
   if @rows[call].writes == pointer or @rows[call].ends_path { return none }
@@ -90,7 +79,7 @@ data Hazard { pointer: Text, call: Int, callee: Text }
 fn Model.hazards_in(self, function: Definition) -> List<Hazard> {
   var hazards = List<Hazard>()
   for pointer in function.pointers {
-    states = function.states(pointer)
+    states = function.pointer_states(pointer)
     for call in @export.unpaused_rows(function) {
       callee = function.rows[call].callee else continue
       if states.any(state => state.0 == call and not state.1)
@@ -285,7 +274,8 @@ fn Model.expect_hazard(self, function: Definition, hazard: Hazard, lines: [Str])
 }
 
 // Checks every line of the export's report, and returns the numbers of hazards and errors.
-pub fn expect_report(export: Export, text: Str) -> Counts {
+pub fn expect_report(written: Export, text: Str) -> Counts {
+  export = written.with_paths_ended()
   model = Model.of(export)
   var paragraphs = text.split_text("\n\n").list(), counts = Counts {}
   for warning in export.opening_warnings() { expect paragraphs.remove(0) == warning }
@@ -382,13 +372,10 @@ fn findings_in(text: Str) -> List<Str> {
 test "random noreturn declarations are often right, wrong, or exposed by another" {
   var right = 0, wrong = 0, exposed = 0
   for seed in 0..300 {
-    export = random_export(u64(seed)).with_noreturn(u64(seed))
+    export = random_export(u64(seed)).with_noreturn(u64(seed)).with_paths_ended()
     for function in export.definitions.filter(each => export.declared_noreturn.has(each.name)) {
       var trusting = copy function
-      for edit row in trusting.rows {
-        row.ends_path = row.callee is some(callee) and export.declared_noreturn.has(callee)
-      }
-
+      trusting.end_paths_at(export.declared_noreturn)
       if function.first_return() is none {
         right += 1
       } else if trusting.first_return() is none {

@@ -1,59 +1,6 @@
 // Makes random exports, each with what it means, so that a model needn't parse them.
 import random { Rng }
-
-// One statement. It names its variables, whether they're pointers or not.
-pub data Row {
-  text: Text,
-  line: Int = 0,
-  block: Int = 0,
-  reads: List<Text> = [],
-  callee: Text? = none,
-  callee_named_like_variable: Bool = false,  // A variable of that name has been declared by now.
-  ends_path: Bool = false,
-  writes: Text? = none,
-  is_null: Bool = false,
-  registers: Text? = none,
-  unregisters: Text? = none,
-  pauses: Bool = false,
-  resumes: Bool = false,
-  jumps_to: List<Int>? = none,
-}
-
-// Block n has the label `bn`, and begins at `rows[block_starts[n]]`.
-pub data Definition {
-  name: Text,
-  file: Text,
-  line: Int,
-  parameters: List<Text>,
-  pointers: List<Text>,
-  rows: List<Row>,
-  block_starts: List<Int>,
-}
-
-pub fn Definition.next(self, at: Int) -> List<Int> {
-  if @rows[at].ends_path { return [] }
-  blocks = @rows[at].jumps_to else return [at + 1]
-  blocks.map(block => @block_starts[block])
-}
-
-// Every (row, is paused) that a run can arrive at.
-pub fn Definition.pause_states(self) -> List<(Int, Bool)> {
-  var states: List<(Int, Bool)> = [(0, false)], done = 0
-  while done < states.size {
-    (at, was_paused) = states[done]
-    is_paused = @rows[at].pauses or (was_paused and not @rows[at].resumes)
-    for next in @next(at) { states.push_unique((next, is_paused)) }
-    done += 1
-  }
-
-  states
-}
-
-// The line of the first `return` that a run can arrive at.
-pub fn Definition.first_return(self) -> Int? {
-  rows = @pause_states().map(state => @rows[state.0])
-  rows.filter(row => row.text.words().first() == "return").map(row => row.line).min()
-}
+import ./model_runs { Definition, Row }
 
 // A name that's declared, and the line that does so.
 pub data Declared { name: Text, line: Int }
@@ -228,13 +175,11 @@ fn add_definition(edit file: File, edit rng: Rng, name: Str) -> Definition {
     block_starts,
   }
 
-  // A `resume` that runs but never ends a pause would be refused, so it becomes a `pause`.
-  states = definition.pause_states()
-  for at, edit row in definition.rows {
-    if row.resumes and states.has((at, false)) and not states.has((at, true)) {
-      row = Row { ..pause_row, line: row.line, block: row.block }
-      lines[row.line - 1] = row.text
-    }
+  // A stray `resume` would be refused, so it becomes a `pause`.
+  for at in definition.stray_resumes() {
+    edit row = definition.rows[at]
+    row = Row { ..pause_row, line: row.line, block: row.block }
+    lines[row.line - 1] = row.text
   }
 
   definition
@@ -307,20 +252,7 @@ pub fn Export.with_noreturn(take self, seed: u64) -> Export {
     export.declared_noreturn.append(names)
   }
 
-  // Ignores one wrong declaration at a time, and then looks at every function again.
-  var standing = copy export.declared_noreturn
-  loop {
-    for edit function in export.definitions {
-      for edit row in function.rows {
-        row.ends_path = row.callee is some(callee) and standing.has(callee)
-      }
-    }
-
-    wrong = export.definitions.first_where(
-      function => standing.has(function.name) and function.first_return() is not none
-    ) else return export
-    standing.retain(name => name != wrong.name)
-  }
+  export
 }
 
 // Adds what the command asks of an export, which a random one may lack: something in each file, a

@@ -1,5 +1,6 @@
 import ./exports { load }
-import ./random_exports { Definition, random_export }
+import ./model_runs { Definition }
+import ./random_exports { random_export }
 
 fn report_of(text: Str) -> Text {
   var report = ""
