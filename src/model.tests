@@ -143,25 +143,40 @@ fn Definition.expect_use(self, hazard: Hazard, line: Str) {
   expect path[..path.size - 1].all(at => @rows[at].writes != hazard.pointer)
 }
 
-fn Definition.expect_unprotected(self, hazard: Hazard, line: Str) {
-  (since, labels) = around(after(line, "  unprotected since "), ": ")
+// The text should give a shortest path to the call that has no row that `turns_on` a protection. It
+// begins at the entry, or at a row that can run and `turns_off` that protection.
+fn Definition.expect_path_since(
+  self,
+  text: Str,
+  call: Int,
+  turns_on: fn(Row) -> Bool,
+  turns_off: fn(Row) -> Bool,
+) {
+  (since, labels) = around(text, ": ")
   first = if since == "entry" { 0 } else { @row_at(after(since, "line ")) }
-  expect since == "entry" or @rows[first].unregisters == hazard.pointer
+  expect since == "entry" or turns_off(@rows[first])
   expect @rows_that_run().has(first)
-  path = @rows_along(labels, first, hazard.call)
-  expect path.all(at => @rows[at].registers != hazard.pointer)
-  distances = @distances_from(first, row => row.registers == hazard.pointer)
-  expect distances[hazard.call] == path.size - 1
+  path = @rows_along(labels, first, call)
+  expect path.all(at => not turns_on(@rows[at]))
+  expect @distances_from(first, turns_on)[call] == path.size - 1
+}
+
+fn Definition.expect_unprotected(self, hazard: Hazard, line: Str) {
+  @expect_path_since(
+    after(line, "  unprotected since "),
+    hazard.call,
+    turns_on: row => row.registers == hazard.pointer,
+    turns_off: row => row.unregisters == hazard.pointer,
+  )
 }
 
 fn Definition.expect_unpaused(self, call: Int, line: Str) {
-  (since, labels) = around(after(line, "  not paused since "), ": ")
-  first = if since == "entry" { 0 } else { @row_at(after(since, "line ")) }
-  expect since == "entry" or @rows[first].resumes
-  expect @rows_that_run().has(first)
-  path = @rows_along(labels, first, call)
-  expect path.all(at => not @rows[at].pauses)
-  expect @distances_from(first, row => row.pauses)[call] == path.size - 1
+  @expect_path_since(
+    after(line, "  not paused since "),
+    call,
+    turns_on: row => row.pauses,
+    turns_off: row => row.resumes,
+  )
 }
 
 fn describe_call(caller: Definition, call: Row) -> Text {
@@ -202,7 +217,7 @@ fn Model.calls_in(self, first: Str, lines: [Str]) -> List<Str> {
   lines[1..lines.size - 1] + [last]
 }
 
-fn Model.expect_warning(self, function: Definition, lines: [Str]) {
+fn Model.expect_wrong_nogc(self, function: Definition, lines: [Str]) {
   expect lines[0]
     == "{function.file}:{function.line}: warning: {function.name} is declared `nogc`, "
       + "but its body may collect"
@@ -281,7 +296,7 @@ pub fn expect_report(written: Export, text: Str) -> Counts {
   for warning in export.opening_warnings() { expect paragraphs.remove(0) == warning }
   for function in export.definitions.sorted_by(each => (each.file[..], each.line)) {
     if export.nogc.has(function.name) and model.may_collect(function.name) {
-      model.expect_warning(function, paragraphs.remove(0).lines())
+      model.expect_wrong_nogc(function, paragraphs.remove(0).lines())
     }
 
     for warning in export.short_warnings(function) { expect paragraphs.remove(0) == warning }
