@@ -3,25 +3,17 @@
 # hazards, errors and other lines are. Each export here has one pointer, since many in one function
 # do cost more (README.md).
 import itertools
-import os
-import resource
-import subprocess
+
+from harness import run_on
 
 COUNT = 30_000
 
 
-# Processor time, so that other scripts that are running don't count.
 def seconds_per_byte(lines):
-    with open("growth.ir", "w") as export:
-        export.write("collector gc\nneeds_pause link\n")
-        export.writelines(line + "\n" for line in lines)
-    before = resource.getrusage(resource.RUSAGE_CHILDREN)
-    run = subprocess.run([os.environ["PROGRAM"], "growth.ir"], capture_output=True, timeout=60)
-    after = resource.getrusage(resource.RUSAGE_CHILDREN)
-    found = run.stdout.count(b": hazard in ") + run.stdout.count(b": error: ")
-    assert run.returncode == 1 and found == COUNT, run.stderr
-    seconds = after.ru_utime + after.ru_stime - before.ru_utime - before.ru_stime
-    return seconds / (os.path.getsize("growth.ir") + len(run.stdout))
+    run = run_on(["collector gc", "needs_pause link", *lines])
+    found = run.report.count(": hazard in ") + run.report.count(": error: ")
+    assert run.exit_code == 1 and found == COUNT, run.stderr
+    return run.seconds / run.size
 
 
 def small_functions():

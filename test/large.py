@@ -1,21 +1,13 @@
 #!/usr/bin/env python3
 # Runs the built program, $PROGRAM, on exports as large as a real engine's, in several shapes.
-import os
-import subprocess
-import time
+from harness import run_on
 
 
 def check(shape, lines, summary, exit_code=1):
-    with open("large.ir", "w") as export:
-        export.write("collector gc\nnogc strlen\n")
-        export.writelines(line + "\n" for line in lines)
-    began = time.monotonic()
-    run = subprocess.run(
-        [os.environ["PROGRAM"], "large.ir"], capture_output=True, text=True, timeout=60
-    )
-    print(f"{shape}: {time.monotonic() - began:.1f} s")
-    assert run.returncode == exit_code, (shape, run.returncode, run.stderr)
-    report = run.stdout.splitlines()
+    run = run_on(["collector gc", "nogc strlen", *lines])
+    print(f"{shape}: {run.seconds:.1f} s")
+    assert run.exit_code == exit_code, (shape, run.exit_code, run.stderr)
+    report = run.report.splitlines()
     assert report[-1] == summary, (shape, report[-1])
     return report
 

@@ -2,10 +2,9 @@
 # In a function whose lines are very wide, the built program, $PROGRAM, should take about as long
 # as to read those lines and to check the same pointers in narrow ones. So nothing may go through
 # all of their names again for each pointer.
-import os
 import random
-import resource
-import subprocess
+
+from harness import run_on
 
 COUNT = 2_000
 ops = [f"op{i}" for i in range(COUNT)]
@@ -29,10 +28,15 @@ habits = {
 }
 
 
+# A yardstick repeats one pointer's name, which may be declared only once.
+def each_once(pointers):
+    return dict.fromkeys(pointers)
+
+
 def interpreter(branches, habit, pointers):
     start, work, _ = habits[habit]
-    yield from ("collector gc", "function run(ptr frame) {", "ptr " + ", ".join(set(pointers)))
-    yield from ("top:", "register frame")
+    yield from ("collector gc", "function run(ptr frame) {")
+    yield from ("ptr " + ", ".join(each_once(pointers)), "top:", "register frame")
     for pointer in pointers:
         yield from start.replace("T", pointer).split("; ")
     yield "branch frame.op to op0, op1"
@@ -44,22 +48,18 @@ def interpreter(branches, habit, pointers):
 
 # Every line uses all of the pointers, as an exporter that lists the live ones at each call might.
 def wide_uses(pointers):
-    yield from ("collector gc", "function f(ptr " + ", ptr ".join(set(pointers)) + ") {", "top:")
+    parameters = ", ".join(f"ptr {pointer}" for pointer in each_once(pointers))
+    yield from ("collector gc", f"function f({parameters}) {{", "top:")
     yield from ("call gc()", *(f"{pointer} = 1" for pointer in pointers))
     yield from ["use " + ", ".join(pointers)] * len(pointers)
     yield from ("return", "}")
 
 
-# Processor time, so that other scripts that are running don't count.
 def seconds(lines, hazards):
-    with open("wide.ir", "w") as export:
-        export.writelines(line + "\n" for line in lines)
-    before = resource.getrusage(resource.RUSAGE_CHILDREN)
-    run = subprocess.run([os.environ["PROGRAM"], "wide.ir"], capture_output=True, timeout=60)
-    after = resource.getrusage(resource.RUSAGE_CHILDREN)
-    assert run.returncode == min(hazards, 1), run.stderr
-    assert run.stdout.count(b": hazard in ") == hazards
-    return after.ru_utime + after.ru_stime - before.ru_utime - before.ru_stime
+    run = run_on(lines)
+    assert run.exit_code == min(hazards, 1), run.stderr
+    assert run.report.count(": hazard in ") == hazards
+    return run.seconds
 
 
 own = [f"t{i}" for i in range(COUNT)]
@@ -76,8 +76,10 @@ for dispatch, targets in dispatches.items():
         if ratio > 5:
             slow.append((dispatch, habit))
 
+# The yardstick's one pointer has a name of the usual length, so that there's about as much to read.
 pointers = [f"t{i}" for i in range(2 * COUNT)]
-ratio = seconds(wide_uses(pointers), 0) / seconds(wide_uses(["t1000"] * len(pointers)), 0)
+usual_name = pointers[len(pointers) // 2]
+ratio = seconds(wide_uses(pointers), 0) / seconds(wide_uses([usual_name] * len(pointers)), 0)
 print(f"wide uses: {ratio:.1f} times as long")
 if ratio > 5:
     slow.append("wide uses")
