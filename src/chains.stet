@@ -1,7 +1,7 @@
 // Finds the calls, each with its line, by which a function leads to a collection.
-import ./collection { Collection }
+import ./collection { Collection, ends_chain }
 import ./pause_rules { calls_unpaused }
-import ./program { Function, Program }
+import ./program { Program }
 import ./unpaused_calls { UnpausedCalls }
 
 // One call of a chain. Its line is in the caller's file.
@@ -12,8 +12,11 @@ pub type Chains {
   pub readonly collection: read Collection,
   call_lines: Map<(Int, Int), Int>,
 }
+  claim identical(@collection.program, @program) and are_first_calls(@program, @call_lines)
 
 pub fn Chains.new(unpaused: UnpausedCalls, collection: Collection) -> Chains {
+  proved require identical(collection.program, unpaused.program)
+
   Chains { program: unpaused.program, collection, call_lines: first_call_lines(unpaused) }
 }
 
@@ -21,6 +24,14 @@ pub fn Chains.new(unpaused: UnpausedCalls, collection: Collection) -> Chains {
 // There are none if it's one of those itself.
 pub fn Chains.links_from(self, function: Size) -> List<Link> {
   require function < @collection.may_collect.size and @collection.may_collect[function]
+  claim every link in result { is_first_call(@program, link.caller, link.callee, link.line) }
+  claim every i, link in result {
+    link.caller == if i == 0 { function } else { result[i - 1].callee }
+  }
+
+  claim ends_chain(
+    @program.functions[if result.last() is some(link) { link.callee } else { function }]
+  )
 
   chain = @collection.chain_from(function)
   List.filled_by(chain.size - 1, i => {
@@ -31,10 +42,7 @@ pub fn Chains.links_from(self, function: Size) -> List<Link> {
 
 // For each caller and callee, the line of the first such call that can run and isn't paused.
 fn first_call_lines(unpaused: UnpausedCalls) -> Map<(Int, Int), Int> {
-  claim every (caller, callee), line in result {
-    0 <= caller < unpaused.program.functions.size
-      and is_first_call(unpaused.program.functions[caller], callee, line)
-  }
+  claim are_first_calls(unpaused.program, result)
 
   var lines = Map<(Int, Int), Int>()
   for caller, calls in unpaused.by_caller {
@@ -51,10 +59,16 @@ fn first_call_lines(unpaused: UnpausedCalls) -> Map<(Int, Int), Int> {
   lines
 }
 
-spec fn is_first_call(caller: Function, callee: Int, line: Int) -> Bool {
-  caller.body is some(body) and any at, step in body.steps {
-    step.line == line
-      and calls_unpaused(caller, at, callee)
-      and every earlier in 0..at { not calls_unpaused(caller, earlier, callee) }
-  }
+spec fn are_first_calls(program: Program, lines: Map<(Int, Int), Int>) -> Bool {
+  every (caller, callee), line in lines { is_first_call(program, caller, callee, line) }
+}
+
+spec fn is_first_call(program: Program, id: Int, callee: Int, line: Int) -> Bool {
+  program.functions.get(id) is some(caller)
+    and caller.body is some(body)
+    and any at, step in body.steps {
+      step.line == line
+        and calls_unpaused(caller, at, callee)
+        and every earlier in 0..at { not calls_unpaused(caller, earlier, callee) }
+    }
 }
