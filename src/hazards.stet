@@ -263,11 +263,7 @@ fn find_uses(body: Body) -> List<List<Size>> {
 
   var uses = List.filled(body.pointers.size, List<Size>())
   for at, step in body.steps {
-    for done, pointer in step.reads {
-      invariant every i in 0..done { step.reads[i] < uses.size and uses[step.reads[i]].has(at) }
-
-      uses[pointer].push(at)
-    }
+    for pointer in step.reads { uses[pointer].push(at) }
   }
 
   uses

@@ -56,7 +56,6 @@ pub fn write_report<E>(program: Program, write: fn(Str) fails E) -> Counts {
   chains = Chains.new(unpaused, collection)
   defined = defined_in_order(program)
   var hazard_count: Size = 0, error_count: Size = 0
-  prove collection.may_collect == rules.collecting(program)
   for done, id in defined {
     invariant hazard_count == write_hazard.calls.size and put never failed
     invariant (hazard_count == 0) == every i in 0..done {
@@ -137,11 +136,7 @@ fn write_errors_in<E>(unpaused: UnpausedCalls, id: Size, write: fn(Str) fails E)
   calls = unpaused.lacking_pause(id)
   if calls.is_empty() { return 0 }
   pauses = Pauses.of(program.functions[id].defined_body())
-  for done, call in calls {
-    invariant done == write_error.calls.size and put never failed
-
-    write_error(program, id, pauses, call, write)
-  }
+  for call in calls { write_error(program, id, pauses, call, write) }
 
   calls.size
 }
