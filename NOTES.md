@@ -4,8 +4,8 @@
 There are none.
 
 ## Rules that must always hold
-1. If some run of a function could use a pointer that the collector has moved, I'm told. A `noreturn`
-   can't hide that, or an error, unless the function that it names has no body.
+1. If some run of a function could use a pointer that the collector has moved, I'm told. A
+   `noreturn` can't hide that, or an error, unless the function that it names has no body.
 2. A pointer that's overwritten before its next use is never reported.
 3. A registration protects a pointer when it holds on every path to the call, loops included, and
    only then.
