@@ -1,8 +1,15 @@
 # gchazards
 
-A moving garbage collector updates only the pointers that are registered with it. `gchazards` reads
-a scripting engine's exported functions, and finds each call that may collect while an unregistered
-pointer is still needed.
+`gchazards` is for people who work on a scripting engine whose garbage collector moves objects. Such
+a collector updates only the pointers that are registered with it, so any other pointer is unsafe to
+use after a collection. You export the engine's functions in a small text format, and `gchazards`
+finds each call that may collect while an unregistered pointer is still needed. It calls that a
+*hazard*.
+
+## Running it
+
+From the project's top folder, build the command and name the files of an export. They're read as
+one program, and standard input is read if none is named.
 
     $ stet build -o tmp/gchazards
     $ tmp/gchazards examples/strings.ir examples/heap.ir
@@ -15,9 +22,19 @@ pointer is still needed.
 
     1 hazard in 3 functions, of which 3 may collect
 
-Each hazard shows the blocks by which the pointer gets to the call unprotected, the blocks from the
-call to the use, and the calls down to the collector. The files are read as one program, or standard
-input if none is named.
+Here `concat` calls `allocate` at line 8, which may collect, and then uses `right` at line 12. Each
+hazard shows the blocks by which the pointer gets to the call unprotected, the blocks from the call
+to the use, and the calls down to the collector. To mend this one, register `right` before the call.
+
+A function *may collect* if it's a collector or an unknown function, or leads to one by calls that
+can run and aren't paused (see Pauses). An unpaused call of such a function is a hazard for a
+pointer when all of these hold:
+- Some path gets to the call with the pointer unregistered.
+- Some path gets to the call with an object in the pointer.
+- Some path goes on from the call to use the pointer before overwriting it.
+
+The report can also have errors (see Pauses) and warnings (see Warnings). The exit code gives the
+verdict:
 
 | Exit code | Meaning |
 |-|-|
@@ -199,7 +216,8 @@ calls it.
 
 ## Limits
 
-These can let an unsafe engine pass, with no warning:
+The checker sees only the export, and not the engine. So these can let an unsafe engine pass, with
+no warning:
 - **Lost input.** An export has no closing line. So a file can pass if it's cut between two
   functions, in a comment or inside a declaration, if it's just a form feed, or if it's being
   rewritten in place during the check. Replace it by renaming instead. An empty file isn't noticed
@@ -212,8 +230,10 @@ These can let an unsafe engine pass, with no warning:
   engine's switch is a flag and not a count, even a callee's own `pause` and `resume` are unsafe.
 - **A call of a `needs_pause` function isn't checked** if it's through a variable, or from outside
   the export. The body still counts as paused.
-- **Some things are taken on trust:** that no object is kept in an `int`, that every collector is
-  declared, and a `nogc` or `noreturn` on a function that has no body.
+- **The rest of the export is taken on trust.** No object may be kept in an `int`, and no callee may
+  assign its caller's variable unless that's spelled out. Every collector has to be declared, and
+  every `needs_pause` function by its right name. A `nogc` or `noreturn` on a function that has no
+  body is believed.
 
 These stop the check, or report what can't happen:
 - `null` can't be a name, even of a field, a function or a label, so `vm.null` is refused.
@@ -225,79 +245,35 @@ These stop the check, or report what can't happen:
 
 ## What's proved, and what's tested
 
-The proofs are about the export, and not the engine. They can't cover what the export leaves out,
-such as an object in an `int` or a callee that assigns its caller's variable. They also take these
-on trust, so a check can pass wrongly if one is false:
-- Every collector is declared, and a `nogc` function that has no body never collects.
-- A `noreturn` function that has no body never returns.
-- No callee ends its caller's pause.
-- A `needs_pause` function is declared by its right name, and runs only with collection off. Its
-  calls by name are checked, but not those through a variable or from outside the export.
+In short, the checker's findings are proved, while parsing the export and wording the report are
+only tested. The proofs are about the export, so they can't see past the limits above. They also
+don't show that a check finishes, or rule out a panic, which exits with 101. That a loaded program's
+indexes are in range is checked at run time.
 
-These are proved of any export, once it's loaded. Paths may loop any number of times.
-- A call that can run counts as paused exactly when a pause is in force on every path to it, or it's
-  in a `needs_pause` function (src/pause_rules.stet).
-- A function counts as one that may collect exactly when it's a collector or an unknown function, or
-  leads to one by unpaused calls that can run (src/collection.stet).
-- An unpaused call of such a function is a hazard for a pointer exactly when all of these hold, and
-  no other call is one (src/hazard_rules.stet):
-  - Some path gets to the call with the pointer unregistered.
-  - Some path gets to the call with an object in the pointer.
-  - Some path goes on from the call to use the pointer before overwriting it.
-- If any run would use a pointer that the collector has moved, the call that moved it is among those
-  hazards (src/moved_pointers.stet).
-- A call is an error exactly when it can run, isn't paused, and names a `needs_pause` function. If
-  there's no error, calls by name never lead from an ordinary function into a `needs_pause` one with
-  collection on (src/missing_pauses.stet).
-- A finished report has an entry for every hazard and every error, and for no other call. Each entry
-  names its file, line and function, and the pointer or the function that needs a pause.
-- A check exits with 0 only if there's no hazard or error, and with 1 only if there is one. It gives
-  neither code if the input was refused or output was lost.
-- The paths that are found for a hazard or an error are really in the export. A hazard gets a "not
-  paused" path exactly when some other path to its call is paused.
-- The chain of calls is real too, and has no paused call. Below the hazard's own call, each line
-  number is that of the caller's first such call that can run and isn't paused.
-- The functions are sorted by file name, and then by line.
-- For the warnings, the checker finds just the `needs_pause` names that are neither defined nor
-  called, a function's first `return` that can run, and each pointer that's used but never given an
-  object, with its first use (src/completeness.stet, src/slips.stet).
+These are proved of any export once it's loaded, however many times its paths loop:
+- **A pass is safe.** A check exits with 0 only if no run uses a pointer that has moved, and no
+  calls by name lead from an ordinary function into a `needs_pause` one with collection on. That
+  counts the runs that go on past a `noreturn` call whose body can return.
+- **The findings are exact.** A finished report names every hazard and every error, with its file,
+  line and function, and no other call. Which calls are paused, which functions may collect and
+  which `noreturn` declarations stand are just as this page says.
+- **The exit code agrees with them.** It's 0 only if there's no hazard or error, and 1 only if there
+  is one. It's neither if the input was refused or output was lost.
+- **The paths and chains that are found are really in the export.** No chain has a paused call, and
+  no path goes on past a `noreturn` that stands.
 
-Putting the paths and chains into words, keeping the report in that order and passing it to standard
-output are only tested. So are writing the warnings, and telling which calls have a variable's name.
-
-These are proved of loading:
-- It succeeds only if every named file was read and isn't empty, and every line was parsed and
-  accepted. The export then defines some function and declares a collector, and each of its
-  collectors is defined or called.
-- It fails only if the input couldn't be read, a file is empty or has a mistake, or the export lacks
-  one of those things. What counts as a mistake is only tested.
-- Each line is kept just as it was parsed. A `ptr` becomes a pointer that's checked. A statement
-  reads, overwrites, registers and calls just what it names, and pauses or resumes just if it says
-  so. A jump leads to just the blocks that it names, and a declaration applies to just the functions
-  that it names. That the lines add up to the right program is only tested.
-- Paths are ended at just the calls whose `noreturn` stands, and nothing else is changed. So no path
-  that's found for a hazard or an error goes on past such a call.
-- No function whose `noreturn` stands has a path to a `return`, and a declaration is ignored only if
-  no choice of the others would let it stand (src/noreturn.stet).
-- So no run that can really happen is lost (src/real_runs.stet). A check passes only if no run uses
-  a moved pointer or enters a `needs_pause` function with collection on, counting the runs that go
-  on past a `noreturn` call whose body can return.
+Loading is proved to skip no file or line, and to keep each line as it was parsed. It never accepts
+an incomplete export, and refuses a complete one only if it can't be read or has a mistake.
 
 These are only tested:
-
-| What | How |
-|-|-|
-| Which lines the parser accepts, and what it makes of them | Against a separate grammar, on every one-token and one-character change to a set of sample lines (src/grammar.tests) |
-| Which exports are refused, as for a missing label, an undeclared variable or a `resume` with no pause | Against a separate statement of the format, on exports with lines added, moved or dropped (src/refusals.tests) |
-| Which message an incomplete export gets, with its name and line, and that a variable or a label doesn't count as a collector | Against a model, on small exports that are often incomplete (src/sketches.tests) |
-| The rest of the report: its wording, warnings and summary, the order within a function, that each hazard and error comes once, and that paths and chains are the shortest | Against a slow model, on random exports of up to three files that use every kind of line (src/model.tests) |
-| That a "not paused" path is chosen as an unprotected one is | By swapping pauses for registrations in random functions (src/report.tests) |
-| That `noreturn` doesn't change which chain is shown in a tie, or which missing collector is named | By examples (src/collection.tests), and the model in src/sketches.tests |
-| That passing over the labels that wide branches share changes no path, even in a tie | Against the plain search, on random graphs (src/search.tests) |
-| Other error messages, exit code 3, large exports and how time grows | By examples, and the scripts in test/ |
-
-That a loaded program's indexes are in range is checked at run time. The proofs don't show that a
-check finishes, or rule out a panic, which exits with 101.
+- Which lines the parser accepts and what it makes of them are compared with a separate grammar.
+- What counts as a mistake, which message an incomplete export gets, and that the lines add up to
+  the right program are compared with slow models, on random and damaged exports.
+- The report's wording, order, warnings and summary are compared with a slow model on random
+  exports. So is that each finding comes once, and that its paths and chain are the shortest. Parts
+  of this have proofs, such as the sorting of functions and most searches behind the warnings.
+- How ties are broken, the other messages, writing to standard output, large exports and how time
+  grows are tried on examples and random cases, and by the scripts in test/.
 
 ## Time
 
@@ -315,3 +291,14 @@ seconds, and four times as many of each can take nearly two minutes. Its branche
 - That saves nothing on a branch that leads to a shared block that the branches before it didn't.
   If thousands do, as when each of those handlers branches to the next and to all before it, the
   check can still take several minutes.
+
+## Working on it
+
+`stet prove` checks the proofs, `stet prove --list-claims` lists just what they say, and
+`stet test --scripts` runs the tests. NOTES.md has the rules that must always hold.
+
+In src/, main.stet reads the files, and syntax.stet and loader.stet make a program of them. Then
+report.stet drives the check, and wording.stet words what it finds. The claims judge that code by
+the definitions in hazard_rules.stet and pause_rules.stet, and by the harms in moved_pointers.stet
+and missing_pauses.stet. The tests of the whole command are in main.tests and command/, and the slow
+model of the report is in model.tests.
